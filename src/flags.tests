@@ -1,0 +1,41 @@
+const header = "antenna,start,end,reason\n"
+
+fn causes(rows: Str, lower: Antenna, upper: Antenna) -> List<(Antenna, Reason)> {
+  log = parse(header + rows, 3)
+  log.causes(Baseline { lower, upper }, Span { start: 10, end: 20 })
+    .map(cause => (cause.antenna, cause.reason))
+}
+
+test "one flagged sample is enough, and a flag next to the period isn't" {
+  expect causes("0,19,20,pointing", 0, 1) == [(0, :pointing)]
+  expect causes("1,0,11,interference", 0, 1) == [(1, :interference)]
+  expect causes("0,0,10,pointing\n1,20,30,pointing", 0, 1).is_empty()
+}
+
+test "a flag only affects its own antenna's baselines" {
+  expect causes("2,0,99,pointing", 0, 1).is_empty()
+  expect causes("2,0,99,pointing", 1, 2) == [(2, :pointing)]
+}
+
+test "each cause is given once, whatever the order of the log" {
+  rows = "1,15,16,pointing\n0,12,13,interference\n1,0,72057594037927936,pointing\n0,11,12,pointing"
+  expect causes(rows, 0, 1) == [(0, :pointing), (0, :interference), (1, :pointing)]
+}
+
+test "a log may have no flags, spaces, CR LF and more columns" {
+  expect parse(header, 2).flags.is_empty()
+  expect parse("note,antenna,start,end,reason\r\nwind, 1, 2, 3, pointing\r\n", 2).flags
+    == [Flag { antenna: 1, span: Span { start: 2, end: 3 }, reason: :pointing }]
+}
+
+test "a mistake in the log is refused" {
+  expect parse("0,1,2,pointing\n", 2) fails BadLog.missing_header
+  expect parse("", 2) fails BadLog.missing_header
+  expect parse(header + "0,1,2,pointing\n2,1,2,pointing", 2) fails BadLog.no_stream(3, 2)
+  expect parse(header + each("0,5,5,pointing", "0,6,5,pointing"), 2) fails BadLog.empty_span(2)
+}
+
+test "a cell that doesn't fit its column is refused" {
+  row = each("0,-1,5,pointing", "0,1,2.5,pointing", "0,1,2,rain", "x,1,2,pointing")
+  expect parse(header + row, 2) fails csv.RecordError { line: 2, .. }
+}
