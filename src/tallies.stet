@@ -1,0 +1,70 @@
+// The running sums, which every core adds to while the solver reads them.
+//
+// Each antenna's account has its own lock, so baselines that share no antenna don't wait for each
+// other. Other modules use only `credit` and `snapshot`, which hold all the locks that they need.
+import ./baselines { Antenna, AntennaCount, Baseline }
+import ./visibility { Visibility }
+
+// What one baseline has kept so far.
+pub data BaselineSum { total: Visibility = Visibility {}, integrations: Int = 0 }
+
+// All the sums at one instant. `tallies` is by antenna, and `baselines` by baseline number.
+pub data Snapshot { tallies: List<Visibility>, baselines: List<BaselineSum> }
+
+// Adding to this baseline would have taken a sum past what can be held exactly.
+pub data TooLarge { baseline: Baseline }
+
+pub port Accounts {
+  tally(antenna: Int) readonly -> Visibility
+  set_tally(antenna: Int, tally: Visibility)
+  baseline_sum(upper: Int, lower: Antenna) readonly -> BaselineSum
+  set_baseline_sum(upper: Int, lower: Antenna, sum: BaselineSum)
+}
+
+// A baseline's sum is in its upper antenna's account, at its lower antenna's index.
+pub locked type Account { tally: Visibility = Visibility {}, sums: List<BaselineSum> }
+
+pub Account is Accounts {
+  fn tally(self, _antenna: Int) -> Visibility { @tally }
+
+  fn set_tally(edit self, _antenna: Int, tally: Visibility) { @tally = tally }
+
+  fn baseline_sum(self, _upper: Int, lower: Antenna) -> BaselineSum { @sums[lower] }
+
+  fn set_baseline_sum(edit self, _upper: Int, lower: Antenna, sum: BaselineSum) {
+    @sums[lower] = sum
+  }
+}
+
+pub fn new_accounts(antennas: AntennaCount) -> List<Account> {
+  List.filled_by(antennas, antenna => Account { sums: List.filled(antenna, BaselineSum {}) })
+}
+
+// Adds one integration to its baseline and to both antennas, in one step. If it fails, it has added
+// to none of them.
+pub fn credit(baseline: Baseline, visibility: Visibility) {
+  Baseline { lower, upper } = baseline
+  atomic Accounts[lower, upper] {
+    lower_tally = Accounts.tally(lower) + visibility
+    upper_tally = Accounts.tally(upper) + visibility
+    before = Accounts.baseline_sum(upper, lower)
+    sum = BaselineSum { total: before.total + visibility, integrations: before.integrations + 1 }
+    if not (lower_tally.is_exact() and upper_tally.is_exact() and sum.total.is_exact()) {
+      fail TooLarge { baseline }
+    }
+
+    Accounts.set_tally(lower, lower_tally)
+    Accounts.set_tally(upper, upper_tally)
+    Accounts.set_baseline_sum(upper, lower, sum)
+  }
+}
+
+pub fn snapshot(antennas: AntennaCount) -> Snapshot {
+  pairs = baselines.all(antennas)
+  atomic Accounts {
+    Snapshot {
+      tallies: List.filled_by(antennas, antenna => Accounts.tally(antenna)),
+      baselines: pairs.map(pair => Accounts.baseline_sum(pair.upper, pair.lower)),
+    }
+  }
+}
