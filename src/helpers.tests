@@ -1,4 +1,5 @@
 // What several modules' tests share.
+import crc
 import ./tallies { Snapshot }
 import ./visibility { Visibility }
 
@@ -14,4 +15,29 @@ pub fn is_balanced(snapshot: Snapshot) -> Bool {
   }
 
   snapshot.tallies == expected
+}
+
+fn with_checksum(take record: List<u8>) -> List<u8> {
+  record.put_le32(crc.crc32(0, record))
+  record
+}
+
+// Writes a stream's file as README.md describes it. `parts` has two numbers for each sample.
+pub fn record(antenna: Int, offset: u64, frame_samples: Int, parts: [Int]) -> List<u8> {
+  var header = copy "BCA1".bytes
+  header.put_le16(u16(antenna))
+  header.put_le16(u16(frame_samples))
+  header.put_le64(offset)
+
+  var file = with_checksum(header), number = 0
+  for frame_parts in parts.chunks(max(2 * frame_samples, 1)) {
+    var frame = List<u8>()
+    frame.put_le16(u16(antenna))
+    frame.put_le64(u64(number))
+    frame.append(frame_parts.map(part => u8.wrap(part)))
+    file.append(with_checksum(frame))
+    number += 1
+  }
+
+  file
 }

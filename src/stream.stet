@@ -1,0 +1,98 @@
+// Reads the antennas' files.
+import io
+import ./baselines { Antenna, AntennaCount }
+import ./framing { Header, Problem, header_bytes }
+import ./spans { Span }
+import ./visibility { Block, IntegrationSize, sample_bytes }
+
+// An open stream. It keeps no position, so any core can read any part of it.
+pub type Stream { file: io.File, pub readonly header: Header, frames: Size }
+
+pub data BadStream { name: Text, problem: Problem }
+
+pub BadStream is Shown {
+  fn text(self) -> LogLine { "{@name}: {@problem}" }
+}
+
+fn bad(file: io.File, problem: Problem) -> BadStream { BadStream { name: file.name, problem } }
+
+fn open(path: Path, integration: IntegrationSize) -> Stream {
+  claim if succeeds { result.header.offset <= integration }
+
+  file = io.open(path)
+  stat = file.stat()
+  if stat.kind is not :file { fail file.error(:not_file) }
+  if stat.size < header_bytes { fail bad(file, :not_a_stream) }
+
+  bytes = file.read_exact(0, header_bytes) else fail file.error(:changed)
+  header = framing.parse_header(bytes, integration) catch problem { fail bad(file, problem) }
+  body_bytes = stat.size - header_bytes
+  if body_bytes % header.frame_bytes() != 0 { fail bad(file, :cut_short) }
+
+  Stream { file, header, frames: body_bytes / header.frame_bytes() }
+}
+
+// When the stream's samples were taken, or none if it has no frames.
+pub fn Stream.span(self) -> Span? {
+  spans.between(@header.offset, @header.offset + @frames * @header.frame_samples)
+}
+
+// Returns the samples that were taken during the window, or none if the stream has none of them.
+pub fn Stream.read(self, window: Span) -> Block? {
+  span = try @span()?.shared_with(window)
+  (frame_samples, frame_bytes) = (@header.frame_samples, @header.frame_bytes())
+
+  // These count from the stream's first sample.
+  (start, end) = (span.start - @header.offset, span.end - @header.offset)
+  (first_frame, end_frame) = (start / frame_samples, end.ceil_div(frame_samples))
+  frames = @file.read_exact(
+    header_bytes + first_frame * frame_bytes,
+    (end_frame - first_frame) * frame_bytes,
+  ) else fail @file.error(:changed)
+
+  var bytes = List<u8>()
+  bytes.reserve(sample_bytes * span.size())
+  for number in first_frame..end_frame {
+    frame = frames.chunk(number - first_frame, frame_bytes)
+    samples = @header.unpack(frame, number) catch problem { fail bad(@file, problem) }
+    from = max(start - number * frame_samples, 0)
+    to = min(end - number * frame_samples, frame_samples)
+    bytes.extend(samples[sample_bytes * from..sample_bytes * to])
+  }
+
+  Block { span, bytes }
+}
+
+pub type BadArray = repeated(antenna: Antenna, first: Text, second: Text) | missing(antenna: Int)
+
+pub BadArray is Shown {
+  fn text(self) -> LogLine {
+    match self {
+      :repeated(antenna, first, second) => "{first} and {second} are both from antenna {antenna}"
+      :missing(antenna) => "there's no stream for antenna {antenna}"
+    }
+  }
+}
+
+// All the antennas' streams, by antenna, and the integration size that they're correlated at.
+pub type Recording { pub readonly streams: List<Stream>, pub readonly integration: IntegrationSize }
+  claim every stream in @streams { stream.header.offset <= @integration }
+
+pub fn Recording.antennas(self) -> AntennaCount { @streams.size }
+
+// Opens one stream for each antenna. The paths may be in any order.
+pub fn open_all(paths: [Path], integration: IntegrationSize) -> Recording {
+  var streams = List<Stream>()
+  for path in paths { streams.push(open(path, integration)) }
+
+  streams.sort_by_int(stream => stream.header.antenna)
+  for index, stream in streams {
+    antenna = stream.header.antenna
+    if antenna > index { fail BadArray.missing(index) }
+    if antenna < index {
+      fail BadArray.repeated(antenna, streams[index - 1].file.name, stream.file.name)
+    }
+  }
+
+  Recording { streams, integration }
+}

@@ -1,0 +1,81 @@
+import system { FakeDisk }
+import ./helpers { record }
+
+with Fs, Disk, FileInfo, FileControl = FakeDisk.new()
+
+const parts: List<Int> = [0, 1, 2, 3, 4, 5, 6, 7, 8, 9, 10, 11]
+
+// Reads all of a file, in a run whose integrations have 4 samples.
+fn read_whole(file: [u8]) -> Block? {
+  Fs.files["a"] = file
+  open("a", 4).read(Span { start: 0, end: 100 })
+}
+
+test "any window gets just its own samples, placed by the stream's offset" {
+  Fs.files["a"] = record(0, 3, each(1, 2, 3, 6), parts)
+  stream = open("a", 4)
+  for end in 1..12 {
+    for start in 0..end {
+      (from, to) = (max(start, 3), min(end, 9))
+      block = stream.read(Span { start, end })
+      expect block?.span == spans.between(from, to)
+      if block is some(found) {
+        expect found.bytes == parts[2 * (from - 3)..2 * (to - 3)].map(part => u8(part))
+      }
+    }
+  }
+}
+
+test "an offset may be one integration, and no more" {
+  expect read_whole(record(0, 4, 2, parts))?.span == Span { start: 4, end: 10 }
+  offset = each(5, u64.max_value())
+  expect read_whole(record(0, offset, 2, parts)) fails BadStream {
+    problem: :offset_too_large(_, 4),
+    ..,
+  }
+}
+
+test "a stream may have no frames, but a frame needs samples" {
+  expect read_whole(record(0, 0, 2, [])) is none
+  expect read_whole(record(0, 0, 0, [])) fails BadStream { problem: :empty_frames, .. }
+}
+
+test "a change to any byte is refused" {
+  var file = record(0, 1, 2, parts)
+  at = each(0..74)
+  file[at] ^= 0x10
+  expect file.size == 74
+  match at {
+    0..=3 => expect read_whole(file) fails BadStream { problem: :not_a_stream, .. }
+    4..=19 => expect read_whole(file) fails BadStream { problem: :damaged_header, .. }
+    else => expect read_whole(file) fails BadStream { problem: :damaged_frame(_), .. }
+  }
+}
+
+test "a file that's cut off is refused" {
+  file = record(0, 0, 2, parts)
+  expect read_whole(file[..each(0, 19)]) fails BadStream { problem: :not_a_stream, .. }
+  expect read_whole(file[..file.size - 1]) fails BadStream { problem: :cut_short, .. }
+}
+
+test "a lost frame, or one from another antenna, is refused" {
+  (file, other) = (record(0, 0, 2, parts), record(1, 0, 2, parts))
+  expect read_whole(concat([file[..38], each(file[56..], other[38..])])) fails BadStream {
+    problem: :misplaced_frame(1),
+    ..,
+  }
+}
+
+test "a file that shrinks during the run is refused" {
+  Fs.files["a"] = record(0, 0, 2, parts)
+  stream = open("a", 4)
+  io.open_to_write("a").resize(38)
+  expect stream.read(Span { start: 0, end: 6 }) fails io.Error { reason: :changed, .. }
+}
+
+test "each antenna needs exactly one stream, in any order" {
+  for antenna in 0..3 { Fs.files["s{antenna}"] = record(antenna, 0, 2, parts) }
+  expect open_all(["s2", "s0", "s1"], 4).streams.map(stream => stream.header.antenna) == [0, 1, 2]
+  expect open_all(["s2", "s0"], 4) fails BadArray.missing(1)
+  expect open_all(["s1", "s0", "s1"], 4) fails BadArray.repeated(1, _, _)
+}
