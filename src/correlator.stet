@@ -15,6 +15,10 @@ const max_window_integrations = 256
 
 pub data Interrupted {}
 
+pub Interrupted is Shown {
+  fn text(self) -> LogLine { "the run was interrupted" }
+}
+
 // Leaves out a baseline whose antennas never recorded at the same time.
 fn starting_progress(recording: Recording) -> List<Progress> {
   baselines.all(recording.antennas()).filter_map(baseline => {

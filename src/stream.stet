@@ -21,6 +21,7 @@ fn open(path: Path, integration: IntegrationSize) -> Stream {
 
   file = io.open(path)
   stat = file.stat()
+  if stat.kind is :folder { fail file.error(:is_folder) }
   if stat.kind is not :file { fail file.error(:not_file) }
   if stat.size < header_bytes { fail bad(file, :not_a_stream) }
 
@@ -68,7 +69,7 @@ pub type BadArray = repeated(antenna: Antenna, first: Text, second: Text) | miss
 pub BadArray is Shown {
   fn text(self) -> LogLine {
     match self {
-      :repeated(antenna, first, second) => "{first} and {second} are both from antenna {antenna}"
+      :repeated(antenna, first, second) => "antenna {antenna} has two streams, {first} and {second}"
       :missing(antenna) => "there's no stream for antenna {antenna}"
     }
   }

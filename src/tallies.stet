@@ -14,6 +14,12 @@ pub data Snapshot { tallies: List<Visibility>, baselines: List<BaselineSum> }
 // Adding to this baseline would have taken a sum past what can be held exactly.
 pub data TooLarge { baseline: Baseline }
 
+pub TooLarge is Shown {
+  fn text(self) -> LogLine {
+    "baseline {@baseline.number()} would take a sum past 2^53, where it's no longer exact"
+  }
+}
+
 pub port Accounts {
   tally(antenna: Int) readonly -> Visibility
   set_tally(antenna: Int, tally: Visibility)

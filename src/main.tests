@@ -1,0 +1,93 @@
+// These tests run the real main on a simulated machine.
+import server/scenarios { CommandResult, read_file, run_command, write_file }
+import ./helpers { record }
+
+// Antenna 0 records 1, antenna 1 records 2i, and antenna 2 starts a sample late and records 3 + 4i.
+fn with_recording(scene: fn()) {
+  scenarios.run(main, autostart: false, () => {
+    write_file("a", record(0, 0, 2, [1, 0, 1, 0, 1, 0, 1, 0, 1, 0, 1, 0]))
+    write_file("b", record(1, 0, 3, [0, 2, 0, 2, 0, 2, 0, 2, 0, 2, 0, 2]))
+    write_file("c", record(2, 1, 5, [3, 4, 3, 4, 3, 4, 3, 4, 3, 4]))
+    write_file("flags", "antenna,start,end,reason\n0,2,3,pointing\n1,3,4,interference\n")
+    scene()
+  })
+}
+
+fn read_lines(path: Str) -> List<Text> {
+  text = read_file(path) else return []
+  text.lines().map(line => copy line)
+}
+
+fn refusal(message: Str) -> CommandResult {
+  CommandResult { exit_code: 1, stderr: "correlate: {message}\n" }
+}
+
+test "a run writes the averages, the tallies and the discards" with scenarios {
+  with_recording(() => {
+    expect run_command("--integration 2 --flags flags --out out c a b") == CommandResult {}
+    expect read_lines("out/visibilities.csv") == [
+      "baseline,lower,upper,real,imaginary,weight,integrations",
+      "0,0,1,0,-2,4,2",
+      "1,0,2,3,-4,3,2",
+      "2,1,2,8,6,3,2",
+    ]
+    expect read_lines("out/tallies.csv")
+      == ["antenna,real,imaginary,weight", "0,9,-20,7", "1,24,10,7", "2,33,6,6"]
+    expect read_lines("out/discards.csv") == [
+      "integration,start,end,baseline,lower,upper,reasons",
+      "1,2,4,0,0,1,antenna 0 pointing; antenna 1 interference",
+      "1,2,4,1,0,2,antenna 0 pointing",
+      "1,2,4,2,1,2,antenna 1 interference",
+    ]
+  })
+}
+
+test "a baseline that keeps nothing has no average" with scenarios {
+  with_recording(() => {
+    expect run_command("-i 100 -f flags -o flagged a b") == CommandResult {}
+    expect read_lines("flagged/visibilities.csv")[1..] == ["0,0,1,,,0,0"]
+    expect read_lines("flagged/discards.csv").size == 2
+
+    write_file("a", record(0, 0, 2, []))
+    expect run_command("-i 100 -f flags -o silent a b") == CommandResult {}
+    expect read_lines("silent/visibilities.csv")[1..] == ["0,0,1,,,0,0"]
+    expect read_lines("silent/discards.csv").size == 1
+  })
+}
+
+test "bad input is refused, and no results are written" with scenarios {
+  with_recording(() => {
+    write_file("late", record(2, 3, 1, [1, 1]))
+    write_file("damaged", concat([record(2, 0, 1, [1, 1]), [u8(0); 16]]))
+    write_file("bad_flags", "antenna,start,end,reason\n2,2,3,pointing\n")
+    for (arguments, message) in [
+      ("a b x", `"x": no such file or folder`),
+      ("a c", "there's no stream for antenna 1"),
+      ("a b b", "antenna 1 has two streams, b and b"),
+      ("a flags", `"flags": this isn't an antenna's stream`),
+      ("a b late", `"late": the sample offset, 3, is larger than one integration, 2`),
+      ("-f bad_flags a b", `"bad_flags": line 2: there's no stream for antenna 2`),
+      ("a b damaged", `"damaged": frame 1's checksum is wrong`),
+    ] {
+      expect run_command("-i 2 -o out {arguments}") == refusal(message)
+      expect Output.all.all(output => read_file("out/{output.file}") is none)
+    }
+  })
+}
+
+test "a wrong command line exits with 2" with scenarios {
+  with_recording(() => {
+    for arguments in ["-i 2 -o out a", "-i 0 -o out a b", "-o out a b", "-i 2 a b"] {
+      expect run_command(arguments).exit_code == 2
+    }
+  })
+}
+
+test "an earlier run's results are never replaced" with scenarios {
+  with_recording(() => {
+    expect run_command("-i 2 -o out a b") == CommandResult {}
+    before = read_file("out/tallies.csv")
+    expect run_command("-i 2 -o out a b c") == refusal(`"out/visibilities.csv": it already exists`)
+    expect read_file("out/tallies.csv") == before
+  })
+}
