@@ -11,7 +11,7 @@ import ./tallies
 // A window is large enough that handing out its work costs little, and small enough to stay in the
 // processor's cache. It also has few enough integrations that their outcomes take little memory.
 const max_window_samples = 1 << 18
-const max_window_integrations = 256
+const max_window_outcomes = 1 << 19
 
 pub data Interrupted {}
 
@@ -38,9 +38,10 @@ pub fn run<E>(
 ) {
   size = recording.integration
   end = recording.streams.filter_map(stream => stream.span()?.end).max() else return
-  step = min(max_samples, max_window_integrations * size)
-
   var all_progress = starting_progress(recording)
+  max_integrations = max_window_outcomes.ceil_div(max(all_progress.size, 1))
+  step = min(max_samples, max_integrations * size)
+
   for start in 0..end by step {
     if not tasks.yield_now() { fail Interrupted {} }
 
