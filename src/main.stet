@@ -6,10 +6,13 @@ import system
 import ./baselines { AntennaCount }
 import ./correlator
 import ./flags { FlagLog }
+import ./live
 import ./reports
 import ./stream { Recording }
 import ./tallies { Accounts }
 import ./visibility { IntegrationSize }
+
+type Interval = Duration where it > 0s, "must be more than 0s"
 
 // Cross-multiplies every pair of antennas' streams, and writes the averaged visibilities, each
 // antenna's tally and the discarded integrations.
@@ -17,6 +20,7 @@ data Options {
   integration: IntegrationSize,  // the number of samples in one integration
   flags: cli.File?,              // the flag log
   out: cli.File,                 // the folder for the results
+  interval: Interval = 1s,       // how often to update live.json
   streams: List<cli.File>,       // one file for each antenna, in any order
 } where streams.size >= 2, "it takes at least two streams to make a baseline"
 
@@ -24,6 +28,7 @@ Options is cli.Cli {
   integration as "-i --integration SAMPLES",
   flags as "-f --flags FILE",
   out as "-o --out FOLDER",
+  interval as "--every TIME",
   streams as "STREAM"
 }
 
@@ -31,6 +36,7 @@ table Output   | file: Str {
   visibilities | "visibilities.csv"
   tallies      | "tallies.csv"
   discards     | "discards.csv"
+  live         | "live.json"
 }
 
 fn Output.path(self, folder: Path) -> Path { "{folder}/{@file}" }
@@ -70,8 +76,14 @@ fn run(options: Options) {
   log = read_flags(options.flags, recording.antennas())
   folder = options.out.path()
   prepare_folder(folder)
+  feed = live.Feed {
+    path: Output.live.path(folder),
+    antennas: recording.antennas(),
+    interval: options.interval,
+  }
+
   with Accounts = tallies.new_accounts(recording.antennas()) {
-    write_results(recording, log, folder)
+    feed.during(() => write_results(recording, log, folder))
   }
 }
 

@@ -1,5 +1,6 @@
 // These tests run the real main on a simulated machine.
-import server/scenarios { CommandResult, read_file, run_command, write_file }
+import json
+import server/scenarios { CommandResult, read_file, run_command, start_command, write_file }
 import ./helpers { record }
 
 // Antenna 0 records 1, antenna 1 records 2i, and antenna 2 starts a sample late and records 3 + 4i.
@@ -16,6 +17,14 @@ fn with_recording(scene: fn()) {
 fn read_lines(path: Str) -> List<Text> {
   text = read_file(path) else return []
   text.lines().map(line => copy line)
+}
+
+fn results(folder: Str) -> List<Text?> {
+  ["visibilities", "tallies", "discards"].map(name => read_file("{folder}/{name}.csv"))
+}
+
+fn state(folder: Str) -> Text? {
+  copy json.parse(try read_file("{folder}/live.json")).at("state").text()
 }
 
 fn refusal(message: Str) -> CommandResult {
@@ -70,14 +79,23 @@ test "bad input is refused, and no results are written" with scenarios {
       ("a b damaged", `"damaged": frame 1's checksum is wrong`),
     ] {
       expect run_command("-i 2 -o out {arguments}") == refusal(message)
-      expect Output.all.all(output => read_file("out/{output.file}") is none)
+      expect results("out") == [none, none, none]
     }
+
+    // Only the damaged frame was found after the run had begun.
+    expect state("out") == "failed"
   })
 }
 
 test "a wrong command line exits with 2" with scenarios {
   with_recording(() => {
-    for arguments in ["-i 2 -o out a", "-i 0 -o out a b", "-o out a b", "-i 2 a b"] {
+    for arguments in [
+      "-i 2 -o out a",
+      "-i 0 -o out a b",
+      "-o out a b",
+      "-i 2 a b",
+      "-i 2 -o out --every 0s a b",
+    ] {
       expect run_command(arguments).exit_code == 2
     }
   })
@@ -89,5 +107,37 @@ test "an earlier run's results are never replaced" with scenarios {
     before = read_file("out/tallies.csv")
     expect run_command("-i 2 -o out a b c") == refusal(`"out/visibilities.csv": it already exists`)
     expect read_file("out/tallies.csv") == before
+  })
+}
+
+test "the solver's file ends with the final sums" with scenarios {
+  with_recording(() => {
+    expect run_command("-i 2 -o out a b") == CommandResult {}
+    expect read_file("out/live.json")
+      == `{"state":"finished","tallies":[{"antenna":0,"real":0,"imaginary":-12,"weight":6},`
+        + `{"antenna":1,"real":0,"imaginary":-12,"weight":6}],"baselines":`
+        + `[{"baseline":0,"lower":0,"upper":1,"real":0,"imaginary":-12,"weight":6}]}`
+  })
+}
+
+test "of two runs that start in one folder, only one goes ahead" with scenarios {
+  with_recording(() => {
+    codes = simulate(only: [], () => {
+      runs = [start_command("-i 2 -o out a b"), start_command("-i 2 -o out a b c")]
+      runs.map(process => process.wait_for_exit(1m))
+    })
+
+    expect codes == [0, 1] or codes == [1, 0]
+    expect read_lines("out/tallies.csv").size == if codes[0] == 0 { 3 } else { 4 }
+  })
+}
+
+test "whatever fails, each result is whole, and a finished run has them all" with scenarios {
+  with_recording(() => {
+    expect run_command("-i 2 -f flags -o expected a b c") == CommandResult {}
+    ended = simulate(() => run_command("-i 2 -f flags -o out a b c"))
+    for index, file in results("out") { expect file is none or file == results("expected")[index] }
+    if ended.exit_code == 0 { expect state("out") == "finished" }
+    if state("out") == "finished" { expect results("out") == results("expected") }
   })
 }

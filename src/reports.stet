@@ -4,8 +4,6 @@ import ./integrate { Discard }
 import ./tallies { Snapshot }
 import ./visibility { IntegrationSize }
 
-fn whole(part: F64) -> Int { part.to_int() else panic("the tallies only hold exact sums") }
-
 fn cells(baseline: Baseline) -> Text { "{baseline.number()},{baseline.lower},{baseline.upper}" }
 
 // A baseline that kept nothing has no average, so those cells are empty.
@@ -20,7 +18,8 @@ pub fn visibilities(sums: Snapshot) -> Text {
       "{mean.real},{mean.imaginary}"
     }
 
-    text.add("{cells(baseline)},{average},{whole(sum.total.weight)},{sum.integrations}\n")
+    (_, _, weight) = sum.total.whole_parts()
+    text.add("{cells(baseline)},{average},{weight},{sum.integrations}\n")
   }
 
   text
@@ -29,7 +28,8 @@ pub fn visibilities(sums: Snapshot) -> Text {
 pub fn antenna_tallies(sums: Snapshot) -> Text {
   var text = "antenna,real,imaginary,weight\n"
   for antenna, tally in sums.tallies {
-    text.add("{antenna},{whole(tally.real)},{whole(tally.imaginary)},{whole(tally.weight)}\n")
+    (real, imaginary, weight) = tally.whole_parts()
+    text.add("{antenna},{real},{imaginary},{weight}\n")
   }
 
   text

@@ -16,6 +16,13 @@ pub fn Visibility.is_exact(self) -> Bool {
   @real.abs() < exact_limit and @imaginary.abs() < exact_limit and @weight < exact_limit
 }
 
+// Returns the real part, the imaginary part and the weight.
+pub fn Visibility.whole_parts(self) -> (Int, Int, Int) {
+  (whole(@real), whole(@imaginary), whole(@weight))
+}
+
+fn whole(part: F64) -> Int { part.to_int() else panic("the tallies only hold exact sums") }
+
 // A sample is two signed bytes: the real part, and then the imaginary part.
 pub const sample_bytes = 2
 
