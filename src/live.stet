@@ -65,7 +65,7 @@ pub fn Feed.during<E>(self, work: fn() fails E) {
     )
     @publish(:finished)
   } catch failure {
-    @publish(:failed) catch e {
+    as_cleanup(() => @publish(:failed)) catch e {
       Log.line("correlate: the solver couldn't be told of the failure: {e}")
     }
 

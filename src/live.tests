@@ -51,3 +51,13 @@ test "the work is canceled if the file can't be kept up to date" {
     expect tasks.sleep(1h) is :canceled
   }) fails io.Error { reason: :full, .. }
 }
+
+test "the solver is told when the run is canceled" {
+  expect tasks.limit_waits(1m, () => feed().during(() => {
+    credit_slowly()
+    if tasks.sleep(1h) is not :woke { fail NoAnswer {} }
+  })) fails NoAnswer {}
+
+  expect published()?.state == State.failed
+  expect published()?.tallies.map(tally => tally.real) == [10, 10, 10]
+}

@@ -2,6 +2,7 @@
 import cli
 import error
 import io
+import sockets
 import system
 import ./baselines { AntennaCount }
 import ./correlator
@@ -89,7 +90,13 @@ fn run(options: Options) {
 
 fn main() -> u8 {
   options = cli.read<Options>("correlate") catch e { return cli.report(e) }
-  run(options) catch e { return io.report(1, "correlate: {e}") }
 
-  0
+  // A signal cancels the run, so that the solver is told and doesn't wait for more.
+  (exit_code, received) = sockets.until_signal([:int, :term, :hup], 5s, () => {
+    run(options) catch e { return io.report(1, "correlate: {e}") }
+    0
+  })
+
+  if received is some(signal) { Signals.exit_with_signal(signal) }
+  exit_code
 }

@@ -4,6 +4,7 @@ import json
 import os
 import pathlib
 import random
+import signal
 import subprocess
 import sys
 
@@ -48,3 +49,10 @@ assert process.returncode == 0
 assert weights == sorted(weights)
 assert any(0 < weight < FINAL_WEIGHT for weight in weights), "no update came during the run"
 assert read_balanced("whole") == ("finished", FINAL_WEIGHT)
+
+with start("stopped") as process:
+    next(weight for _, weight in watch(process, "stopped") if weight > 0)
+    process.terminate()
+assert process.returncode == -signal.SIGTERM
+assert read_balanced("stopped")[0] == "failed"
+assert os.listdir("stopped") == ["live.json"]
