@@ -46,9 +46,39 @@ pub fn advance(progress: Progress, window: Window, size: IntegrationSize, log: F
     is_flagged(log, progress.baseline, discard.integration, size)
   }
 
+  claim every number: Size {
+    result.discards.count(discard => discard.integration == number) == Int(
+      starts_in(window.span, progress.shared, number, size)
+        and is_flagged(log, progress.baseline, number, size)
+    )
+  }
+
+  claim every number: Size {
+    result.kept.count(kept => kept.integration == number) == Int(
+      ends_in(window.span, progress.shared, number, size)
+        and not is_flagged(log, progress.baseline, number, size)
+    )
+  }
+
   Progress { baseline, shared, .. } = progress
   var kept = List<Kept>(), discards = List<Discard>(), sum = progress.unfinished
   for integration in window.span.start / size..window.span.end.ceil_div(size) {
+    invariant every number: Size {
+      discards.count(discard => discard.integration == number) == Int(
+        number < integration
+          and starts_in(window.span, shared, number, size)
+          and is_flagged(log, baseline, number, size)
+      )
+    }
+
+    invariant every number: Size {
+      kept.count(each => each.integration == number) == Int(
+        number < integration
+          and ends_in(window.span, shared, number, size)
+          and not is_flagged(log, baseline, number, size)
+      )
+    }
+
     whole = period(integration, size)
     recorded = whole.shared_with(shared) else continue
     causes = log.causes(baseline, whole)
@@ -72,4 +102,17 @@ spec fn is_flagged(log: FlagLog, baseline: Baseline, integration: Int, size: Int
       and flag.span.start < (integration + 1) * size
       and integration * size < flag.span.end
   }
+}
+
+spec fn is_recorded(shared: Span, integration: Int, size: Int) -> Bool {
+  shared.start < (integration + 1) * size and integration * size < shared.end
+}
+
+spec fn starts_in(window: Span, shared: Span, integration: Int, size: Int) -> Bool {
+  is_recorded(shared, integration, size) and window.has(integration * size)
+}
+
+spec fn ends_in(window: Span, shared: Span, integration: Int, size: Int) -> Bool {
+  is_recorded(shared, integration, size)
+    and window.has(min((integration + 1) * size, shared.end) - 1)
 }

@@ -13,6 +13,9 @@ import ./stream { Recording }
 import ./tallies { Accounts }
 import ./visibility { IntegrationSize }
 
+// Nothing reaches a tally without holding the locks that keep both antennas in step.
+claim never uses Accounts except [tallies.credit, tallies.snapshot]
+
 type Interval = Duration where it > 0s, "must be more than 0s"
 
 // Cross-multiplies every pair of antennas' streams, and writes the averaged visibilities, each
