@@ -16,3 +16,15 @@
 4. Each pair of antennas has exactly one baseline number, below n(n-1)/2, and the lower antenna comes first.
 5. No stream whose sample offset is larger than one integration is ever correlated.
 6. Only samples that were taken at the same moment are multiplied, and never ones from a damaged frame.
+
+## Other rules
+
+- A baseline only has the integrations in which both of its antennas recorded. One that's partly recorded is kept with a smaller weight. One with no shared samples is neither kept nor reported, even if it's flagged.
+- A flag discards an integration if it covers any sample of that period, whether or not the sample was recorded.
+- A baseline that kept nothing has empty cells for its average, and a weight of 0.
+- Discards are in order of integration, and then of baseline.
+- A run needs at least two streams, and they have to be regular files. An antenna that recorded nothing needs a stream with just a header. Frames that are added to a file after the run starts aren't read.
+- A damaged, lost or cut-off frame fails the run, even in a flagged integration, and no results are written.
+- The flag log needs its header line, and may have more columns. A row that ends at or before its start, or names an antenna with no stream, fails the run. One that's past the end of the recording has no effect.
+- Sums are whole numbers, and are never rounded. A run fails if one would reach 2^53, which takes at least 2^38 products. So an integration can have at most 2^37 samples.
+- If `live.json` can't be updated, the run fails. After a failure, Ctrl-C, SIGTERM or SIGHUP, its state is `failed` and it stays in the folder, so remove it to run there again. After a kill or a power loss, it still says `running`.
