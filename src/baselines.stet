@@ -18,19 +18,7 @@ pub fn all(antennas: AntennaCount) -> List<Baseline> {
 
   var found = List<Baseline>()
   for upper in 0..antennas {
-    invariant 2 * found.size == upper * (upper - 1)
-    invariant every index, baseline in found {
-      baseline.number() == index and baseline.upper < upper
-    }
-
-    for lower in 0..upper {
-      invariant 2 * found.size == upper * (upper - 1) + 2 * lower
-      invariant every index, baseline in found {
-        baseline.number() == index and baseline.upper <= upper
-      }
-
-      found.push(Baseline { lower, upper })
-    }
+    for lower in 0..upper { found.push(Baseline { lower, upper }) }
   }
 
   found

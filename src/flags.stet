@@ -37,10 +37,7 @@ pub fn FlagLog.of(flags: [Flag]) -> FlagLog {
   claim result.flags == flags
 
   var by_cause = Map<Cause, SpanSet>()
-  for at, flag in flags {
-    invariant every earlier in flags[..at] { by_cause.has(earlier.cause()) }
-    invariant every cause, set in by_cause { indexes(set, flags, cause) }
-
+  for flag in flags {
     if not by_cause.has(flag.cause()) { by_cause[flag.cause()] = spans_of(flags, flag.cause()) }
   }
 

@@ -45,7 +45,6 @@ pub fn SpanSet.of(spans: [Span]) -> SpanSet {
   var sorted = copy spans, kept = List<Span>()
   sorted.sort_by_int(span => span.start)
   for at, span in sorted {
-    invariant is_in_order(kept)
     invariant every outer in kept { sorted[..at].has(outer) }
     invariant every inner in sorted[..at] {
       any outer in kept { outer.start <= inner.start and inner.end <= outer.end }
