@@ -47,7 +47,7 @@ A visibility is the sum of lower antenna × conjugate(upper antenna) over an int
 | `discards.csv` | A row for each discarded integration of a baseline, with all of its reasons |
 | `live.json` | For the solver: the `tallies` and the `baselines`' sums at one instant, and a `state` of `running`, `finished` or `failed` |
 
-`live.json` is replaced whole every second, or as often as `--every` says. The solver opens it again for each read, and needs no lock. The other files are all there once its state is `finished`. A run refuses a folder that already has any of the four.
+`live.json` is replaced whole every second, or as often as `--every` says. The solver opens it again for each read, and needs no lock. The other files are all there once its state is `finished`. A run refuses a folder that already has any of the four, or that another run is using.
 
 ## What's proved, and what's tested
 

@@ -51,10 +51,9 @@ fn Feed.publish_until_canceled(self) {
 }
 
 // Keeps the file up to date while `work` runs, and then says there how it ended. If the file can't
-// be written, the work is canceled. If it already exists, the work never starts, so only one run
-// can use it.
+// be written, the work is canceled.
 pub fn Feed.during<E>(self, work: fn() fails E) {
-  io.save_new(@path, encode(:running, tallies.snapshot(@antennas)))
+  @publish(:running)
   {
     _ = tasks.all(
       () => {

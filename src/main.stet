@@ -52,11 +52,15 @@ fn read_flags(file: cli.File?, antennas: AntennaCount) -> FlagLog {
 }
 
 // A run replaces nothing, so a folder never mixes two runs' results, and no input is overwritten.
-fn prepare_folder(folder: Path) {
+// The lock turns a second run away before it can get in the way of this one's saves.
+fn reserve_folder(folder: Path) -> io.Lock {
   io.make_folders(folder)
+  lock = io.lock("{folder}/", wait: 0s)
   for output in Output.all {
     if io.exists(output.path(folder)) { fail io.error(output.path(folder), :exists) }
   }
+
+  lock
 }
 
 fn write_results(recording: Recording, log: FlagLog, folder: Path) {
@@ -79,7 +83,7 @@ fn run(options: Options) {
   recording = stream.open_all(options.streams.map(file => file.path()), options.integration)
   log = read_flags(options.flags, recording.antennas())
   folder = options.out.path()
-  prepare_folder(folder)
+  _lock = reserve_folder(folder)
   feed = live.Feed {
     path: Output.live.path(folder),
     antennas: recording.antennas(),

@@ -1,5 +1,6 @@
 // These tests run the real main on a simulated machine.
 import json
+import system { FakeDisk }
 import server/scenarios { CommandResult, read_file, run_command, start_command, write_file }
 import ./helpers { record }
 
@@ -118,6 +119,12 @@ test "the solver's file ends with the final sums" with scenarios {
         + `{"antenna":1,"real":0,"imaginary":-12,"weight":6}],"baselines":`
         + `[{"baseline":0,"lower":0,"upper":1,"real":0,"imaginary":-12,"weight":6}]}`
   })
+}
+
+test "a folder that's in use is refused, even before it has any file"
+    with Fs, Disk, FileInfo, FileControl = FakeDisk.new() {
+  _lock = reserve_folder("out")
+  expect reserve_folder("out") fails io.Error { reason: :busy, .. }
 }
 
 test "of two runs that start in one folder, only one goes ahead" with scenarios {
