@@ -1,4 +1,6 @@
 // Visibilities, and the cross-multiplication that makes them.
+part proofs/visibility
+
 import ./spans { Span }
 
 // A sum of products of samples. The weight is how many products it has.
@@ -14,6 +16,29 @@ const exact_limit = 9_007_199_254_740_992.0  // 2^53
 // Returns false if the addition that made this value may have rounded.
 pub fn Visibility.is_exact(self) -> Bool {
   @real.abs() < exact_limit and @imaginary.abs() < exact_limit and @weight < exact_limit
+}
+
+// What a Visibility stands for in a claim: whole numbers, whose arithmetic never rounds.
+pub spec data Sum { real: Int = 0, imaginary: Int = 0, weight: Int = 0 }
+
+pub spec fn Sum.plus(self, other: Sum) -> Sum {
+  Sum {
+    real: @real + other.real,
+    imaginary: @imaginary + other.imaginary,
+    weight: @weight + other.weight,
+  }
+}
+
+// Whether this holds exactly that sum.
+pub spec fn Visibility.holds(self, sum: Sum) -> Bool {
+  is_exactly(@real, sum.real)
+    and is_exactly(@imaginary, sum.imaginary)
+    and is_exactly(@weight, sum.weight)
+    and sum.weight >= 0
+}
+
+spec fn is_exactly(part: F64, number: Int) -> Bool {
+  number.abs() < 1 << 53 and part == F64(number)
 }
 
 // Returns the real part, the imaginary part and the weight.
@@ -41,20 +66,53 @@ fn Block.during(self, span: Span) -> [u8] {
   @bytes[sample_bytes * (span.start - @span.start)..sample_bytes * (span.end - @span.start)]
 }
 
+// The real and imaginary parts of the sample that was taken at this time.
+pub spec fn Block.sample(self, time: Int) -> (Int, Int)? {
+  if not @span.has(time) { return none }
+  at = 2 * (time - @span.start)
+  (twos_complement(@bytes[at]), twos_complement(@bytes[at + 1]))
+}
+
+spec fn twos_complement(byte: u8) -> Int {
+  if byte < 128 { byte } else { Int(byte) - 256 }
+}
+
+// lower × conjugate(upper) at one moment, or nothing unless both antennas took a sample then.
+pub spec fn product(lower: Block, upper: Block, time: Int) -> Sum {
+  (some((a, b)), some((c, d))) = (lower.sample(time), upper.sample(time)) else return Sum {}
+  Sum { real: a * c + b * d, imaginary: b * c - a * d, weight: 1 }
+}
+
+// The sum of the products at each moment from `start` up to `end`.
+pub spec fn correlation(lower: Block, upper: Block, start: Int, end: Int) -> Sum {
+  decreases end - start
+
+  if end <= start { return Sum {} }
+  correlation(lower, upper, start, end - 1).plus(product(lower, upper, end - 1))
+}
+
 // Sums lower × conjugate(upper) over the samples of the period that both blocks have.
 pub fn cross_multiply(lower: Block, upper: Block, period: Span) -> Visibility {
   require period.size() <= max_integration
+  claim result.holds(correlation(lower, upper, period.start, period.end))
 
+  proof only_shared_samples_count(lower, upper, period.start, period.end)
   span = lower.span.shared_with(upper.span)?.shared_with(period) else return Visibility {}
   (real, imaginary) = sum_products(lower.during(span), upper.during(span))
+  proof lined_up(lower, upper, span, span.size())
   Visibility { real: F64(real), imaginary: F64(imaginary), weight: F64(span.size()) }
 }
 
 simd fn sum_products(lower: [u8], upper: [u8]) -> (Int, Int) {
   require lower.size == upper.size, lower.size <= sample_bytes * max_integration
+  claim result.0 == paired(lower, upper, lower.size / 2).real
+  claim result.1 == paired(lower, upper, lower.size / 2).imaginary
 
   var real = 0, imaginary = 0
   for at in 0..lower.size / sample_bytes {
+    invariant real == paired(lower, upper, at).real
+    invariant imaginary == paired(lower, upper, at).imaginary
+
     (a, b) = (signed(lower[2 * at]), signed(lower[2 * at + 1]))
     (c, d) = (signed(upper[2 * at]), signed(upper[2 * at + 1]))
     real += a * c + b * d

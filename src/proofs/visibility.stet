@@ -1,0 +1,41 @@
+// Why cross_multiply gives the correlation.
+part of visibility
+
+// The sum of the first products of two runs of samples, paired by position.
+spec fn paired(lower: [u8], upper: [u8], count: Int) -> Sum {
+  require 0 <= 2 * count <= min(lower.size, upper.size)
+  decreases count
+  claim result.weight == count
+  claim result.real.abs() <= 32_768 * count and result.imaginary.abs() <= 32_768 * count
+
+  if count == 0 { return Sum {} }
+  at = 2 * (count - 1)
+  (a, b) = (twos_complement(lower[at]), twos_complement(lower[at + 1]))
+  (c, d) = (twos_complement(upper[at]), twos_complement(upper[at + 1]))
+  paired(lower, upper, count - 1)
+    .plus(Sum { real: a * c + b * d, imaginary: b * c - a * d, weight: 1 })
+}
+
+// The samples that `during` puts at the same position were taken at the same moment.
+proof fn lined_up(lower: Block, upper: Block, span: Span, count: Int) {
+  require lower.span.start <= span.start, span.end <= lower.span.end
+  require upper.span.start <= span.start, span.end <= upper.span.end
+  require 0 <= count <= span.size()
+  decreases count
+  claim paired(lower.during(span), upper.during(span), count)
+    == correlation(lower, upper, span.start, span.start + count)
+
+  if count > 0 { lined_up(lower, upper, span, count - 1) }
+}
+
+proof fn only_shared_samples_count(lower: Block, upper: Block, start: Int, end: Int) {
+  decreases end - start
+  claim correlation(lower, upper, start, end) == correlation(
+    lower,
+    upper,
+    max(start, max(lower.span.start, upper.span.start)),
+    min(end, min(lower.span.end, upper.span.end)),
+  )
+
+  if start < end { only_shared_samples_count(lower, upper, start, end - 1) }
+}
