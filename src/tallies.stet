@@ -51,13 +51,13 @@ pub fn new_accounts(antennas: AntennaCount) -> List<Account> {
 pub fn credit(baseline: Baseline, visibility: Visibility) {
   Baseline { lower, upper } = baseline
   atomic Accounts[lower, upper] {
-    lower_tally = Accounts.tally(lower) + visibility
-    upper_tally = Accounts.tally(upper) + visibility
     before = Accounts.baseline_sum(upper, lower)
-    sum = BaselineSum { total: before.total + visibility, integrations: before.integrations + 1 }
-    if not (lower_tally.is_exact() and upper_tally.is_exact() and sum.total.is_exact()) {
-      fail TooLarge { baseline }
-    }
+    (some(lower_tally), some(upper_tally), some(total)) = (
+      Accounts.tally(lower).checked_add(visibility),
+      Accounts.tally(upper).checked_add(visibility),
+      before.total.checked_add(visibility),
+    ) else fail TooLarge { baseline }
+    sum = BaselineSum { total, integrations: before.integrations + 1 }
 
     Accounts.set_tally(lower, lower_tally)
     Accounts.set_tally(upper, upper_tally)

@@ -11,13 +11,6 @@ pub data Visibility { real: F64 = 0.0, imaginary: F64 = 0.0, weight: F64 = 0.0 }
 
 pub Visibility is vector
 
-const exact_limit = 9_007_199_254_740_992.0  // 2^53
-
-// Returns false if the addition that made this value may have rounded.
-pub fn Visibility.is_exact(self) -> Bool {
-  @real.abs() < exact_limit and @imaginary.abs() < exact_limit and @weight < exact_limit
-}
-
 // What a Visibility stands for in a claim: whole numbers, whose arithmetic never rounds.
 pub spec data Sum { real: Int = 0, imaginary: Int = 0, weight: Int = 0 }
 
@@ -29,20 +22,61 @@ pub spec fn Sum.plus(self, other: Sum) -> Sum {
   }
 }
 
-// Whether this holds exactly that sum.
-pub spec fn Visibility.holds(self, sum: Sum) -> Bool {
-  is_exactly(@real, sum.real)
-    and is_exactly(@imaginary, sum.imaginary)
-    and is_exactly(@weight, sum.weight)
-    and sum.weight >= 0
+pub spec fn Sum.fits(self) -> Bool {
+  @real.abs() < 1 << 53 and @imaginary.abs() < 1 << 53 and @weight.abs() < 1 << 53
 }
 
-spec fn is_exactly(part: F64, number: Int) -> Bool {
-  number.abs() < 1 << 53 and part == F64(number)
+// Whether this is exactly that sum.
+pub spec fn Visibility.holds(self, sum: Sum) -> Bool {
+  sum.fits()
+    and identical(@real, F64(sum.real))
+    and identical(@imaginary, F64(sum.imaginary))
+    and identical(@weight, F64(sum.weight))
+}
+
+// The sum that this holds, if it `is_whole`.
+pub spec fn Visibility.sum(self) -> Sum {
+  Sum {
+    real: @real.to_int() else 0,
+    imaginary: @imaginary.to_int() else 0,
+    weight: @weight.to_int() else 0,
+  }
+}
+
+pub spec fn Visibility.is_whole(self) -> Bool { @holds(@sum()) }
+
+// Returns none if a part would reach 2^53, where it might be rounded.
+pub fn Visibility.checked_add(self, other: Visibility) -> Visibility? {
+  claim if @is_whole() and other.is_whole() {
+    match result {
+      some(total) => total.is_whole() and total.sum() == @sum().plus(other.sum())
+      none => not @sum().plus(other.sum()).fits()
+    }
+  }
+
+  proof if @is_whole() and other.is_whole() {
+    adds_exactly(@sum().real, other.sum().real)
+    adds_exactly(@sum().imaginary, other.sum().imaginary)
+    adds_exactly(@sum().weight, other.sum().weight)
+  }
+
+  fits = has_room(@real, other.real)
+    and has_room(@imaginary, other.imaginary)
+    and has_room(@weight, other.weight)
+  if fits { self + other } else { none }
+}
+
+const largest_part = 9_007_199_254_740_991.0  // 2^53 - 1
+
+// This subtracts, so that the test itself never rounds.
+fn has_room(part: F64, more: F64) -> Bool {
+  if more >= 0.0 { part <= largest_part - more } else { part >= -largest_part - more }
 }
 
 // Returns the real part, the imaginary part and the weight.
 pub fn Visibility.whole_parts(self) -> (Int, Int, Int) {
+  claim result == (@sum().real, @sum().imaginary, @sum().weight)
+
   (whole(@real), whole(@imaginary), whole(@weight))
 }
 

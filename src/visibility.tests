@@ -30,9 +30,11 @@ test "a long run of the largest samples doesn't overflow" {
     == Visibility { real: 3_276_800_000.0, weight: 100_000.0 }
 }
 
-test "a sum that may have rounded isn't exact" {
-  one = each(Visibility { real: 1.0 }, Visibility { imaginary: -1.0 }, Visibility { weight: 1.0 })
+test "a sum may come up to 2^53, and no further" {
+  unit = each(Visibility { real: 1.0 }, Visibility { imaginary: 1.0 }, Visibility { weight: 1.0 })
+  one = unit * each(1.0, -1.0)
   largest = one * 9_007_199_254_740_991.0
-  expect largest.is_exact()
-  expect not (largest + one * 2.0).is_exact()
+  expect (largest - one).checked_add(one) == largest
+  expect largest.checked_add(-one) == largest - one
+  expect largest.checked_add(one * each(1.0, 2.0)) is none
 }

@@ -39,3 +39,21 @@ proof fn only_shared_samples_count(lower: Block, upper: Block, start: Int, end: 
 
   if start < end { only_shared_samples_count(lower, upper, start, end - 1) }
 }
+
+proof fn adds_exactly(x: Int, y: Int) {
+  require x.abs() < 1 << 53, y.abs() < 1 << 53
+  claim has_room(F64(x), F64(y)) == ((x + y).abs() < 1 << 53)
+  claim if (x + y).abs() < 1 << 53 {
+    identical(F64(x) + F64(y), F64(x + y)) and F64(x + y).to_int() == x + y
+  }
+
+  prove (F64(y) >= 0.0) == (y >= 0)
+
+  if y >= 0 {
+    prove largest_part - F64(y) == F64((1 << 53) - 1 - y)
+    prove (F64(x) <= F64((1 << 53) - 1 - y)) == (x <= (1 << 53) - 1 - y)
+  } else {
+    prove -largest_part - F64(y) == F64(1 - (1 << 53) - y)
+    prove (F64(x) >= F64(1 - (1 << 53) - y)) == (x >= 1 - (1 << 53) - y)
+  }
+}
