@@ -2,8 +2,10 @@
 //
 // Each antenna's account has its own lock, so baselines that share no antenna don't wait for each
 // other. Other modules use only `credit` and `snapshot`, which hold all the locks that they need.
+part proofs/tallies
+
 import ./baselines { Antenna, AntennaCount, Baseline }
-import ./visibility { Visibility }
+import ./visibility { Sum, Visibility }
 
 // What one baseline has kept so far.
 pub data BaselineSum { total: Visibility = Visibility {}, integrations: Int = 0 }
