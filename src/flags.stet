@@ -62,9 +62,10 @@ pub spec fn FlagLog.is_flagged(self, baseline: Baseline, period: Span) -> Bool {
 pub fn FlagLog.causes(self, baseline: Baseline, period: Span) -> List<Cause> {
   claim result.is_empty() == not @is_flagged(baseline, period)
   claim every cause: Cause {
-    result.has(cause)
-      == ((cause.antenna == baseline.lower or cause.antenna == baseline.upper)
-        and applies(@flags, cause, period))
+    result.count_of(cause) == Int(
+      (cause.antenna == baseline.lower or cause.antenna == baseline.upper)
+        and applies(@flags, cause, period)
+    )
   }
 
   [

@@ -46,6 +46,12 @@ pub fn advance(progress: Progress, window: Window, size: IntegrationSize, log: F
     is_flagged(log, progress.baseline, discard.integration, size)
   }
 
+  // A discard names this baseline, and each of the reasons that apply to it.
+  claim every discard in result.discards {
+    discard.baseline == progress.baseline
+      and lists_causes(discard.causes, log, progress.baseline, discard.integration, size)
+  }
+
   claim every number: Size {
     result.discards.count(discard => discard.integration == number) == Int(
       starts_in(window.span, progress.shared, number, size)
@@ -101,6 +107,27 @@ spec fn is_flagged(log: FlagLog, baseline: Baseline, integration: Int, size: Int
     (flag.antenna == baseline.lower or flag.antenna == baseline.upper)
       and flag.span.start < (integration + 1) * size
       and integration * size < flag.span.end
+  }
+}
+
+// Whether the list has each reason why the integration is flagged exactly once, and nothing else.
+spec fn lists_causes(
+  causes: [Cause],
+  log: FlagLog,
+  baseline: Baseline,
+  integration: Int,
+  size: Int,
+) -> Bool {
+  every cause: Cause {
+    causes.count_of(cause) == Int(
+      (cause.antenna == baseline.lower or cause.antenna == baseline.upper)
+        and any flag in log.flags {
+          flag.antenna == cause.antenna
+            and flag.reason == cause.reason
+            and flag.span.start < (integration + 1) * size
+            and integration * size < flag.span.end
+        }
+    )
   }
 }
 
