@@ -1,10 +1,12 @@
 // Decides what becomes of one baseline's integrations.
 //
 // A recording is read a window at a time. A window may hold many integrations, or only part of one.
+part proofs/integrate
+
 import ./baselines { Baseline }
 import ./flags { Cause, FlagLog }
 import ./spans { Span }
-import ./visibility { Block, IntegrationSize, Visibility }
+import ./visibility { Block, IntegrationSize, Sum, Visibility }
 
 pub data Kept { integration: Size, visibility: Visibility }
 pub data Discard { integration: Size, baseline: Baseline, causes: List<Cause> }
@@ -18,8 +20,57 @@ pub data Progress {
 
 // The samples that every antenna took during a span. An antenna that took none has no block.
 pub data Window { span: Span, blocks: List<Block?> }
+  where every block in blocks {
+    if block is some(taken) {
+      span.start <= taken.span.start and taken.span.end <= span.end
+    }
+  }
 
 pub data Outcome { kept: List<Kept>, discards: List<Discard>, progress: Progress }
+
+// All that a baseline's two antennas recorded. The program never has it all at once, so a claim is
+// about any signals that agree with the windows that it has read.
+pub spec data Signals { lower: Block, upper: Block }
+
+pub spec fn Signals.during(self, start: Int, end: Int) -> Sum {
+  visibility.correlation(@lower, @upper, start, end)
+}
+
+// What an integration's visibility has to be.
+pub spec fn Signals.integration(self, number: Int, size: Int) -> Sum {
+  @during(number * size, (number + 1) * size)
+}
+
+pub spec fn Window.shows(self, signals: Signals, baseline: Baseline) -> Bool {
+  baseline.upper < @blocks.size
+    and visibility.is_excerpt(@blocks[baseline.lower], signals.lower, @span)
+    and visibility.is_excerpt(@blocks[baseline.upper], signals.upper, @span)
+}
+
+// Whether this is where the baseline should stand once it has come as far as `time`.
+pub spec fn Progress.is_at(
+  self,
+  time: Int,
+  signals: Signals,
+  size: IntegrationSize,
+  log: FlagLog,
+) -> Bool {
+  signals.lower.span.shared_with(signals.upper.span) == @shared
+    and @unfinished.holds(carried(signals, log, @baseline, size, time))
+}
+
+// Only an integration that will be kept, and has more samples to come, has a sum to carry.
+spec fn carried(
+  signals: Signals,
+  log: FlagLog,
+  baseline: Baseline,
+  size: IntegrationSize,
+  time: Int,
+) -> Sum {
+  is_over = time >= min(signals.lower.span.end, signals.upper.span.end)
+  if is_over or is_flagged(log, baseline, time / size, size) { return Sum {} }
+  signals.during(time / size * size, time)
+}
 
 // Integrations follow one another from the start of the array's clock.
 pub fn period(integration: Size, size: IntegrationSize) -> Span {
@@ -29,8 +80,25 @@ pub fn period(integration: Size, size: IntegrationSize) -> Span {
 }
 
 fn Window.cross_multiply(self, baseline: Baseline, period: Span) -> Visibility {
+  claim every signals: Signals {
+    if @shows(signals, baseline) {
+      result.holds(signals.during(max(period.start, @span.start), min(period.end, @span.end)))
+    }
+  }
+
+  spec (start, end) = (max(period.start, @span.start), min(period.end, @span.end))
+  prove every signals: Signals {
+    if @shows(signals, baseline) {
+      signals.during(start, end) == window_sum(self, baseline, start, end)
+    }
+  } by {
+    excerpts_suffice(self, signals, baseline, start, end)
+  }
+
   (some(lower), some(upper)) = (@blocks[baseline.lower], @blocks[baseline.upper])
     else return Visibility {}
+  proof visibility.only_shared_samples_count(lower, upper, period.start, period.end)
+  proof visibility.only_shared_samples_count(lower, upper, start, end)
   visibility.cross_multiply(lower, upper, period)
 }
 
@@ -66,6 +134,17 @@ pub fn advance(progress: Progress, window: Window, size: IntegrationSize, log: F
     )
   }
 
+  // A kept integration has all of its own products and no others, whichever windows they were in.
+  claim result.progress.baseline == progress.baseline and result.progress.shared == progress.shared
+  claim every signals: Signals {
+    if window.shows(signals, progress.baseline)
+        and progress.is_at(window.span.start, signals, size, log) {
+      result.progress.is_at(window.span.end, signals, size, log) and every kept in result.kept {
+        kept.visibility.holds(signals.integration(kept.integration, size))
+      }
+    }
+  }
+
   Progress { baseline, shared, .. } = progress
   var kept = List<Kept>(), discards = List<Discard>(), sum = progress.unfinished
   for integration in window.span.start / size..window.span.end.ceil_div(size) {
@@ -85,11 +164,46 @@ pub fn advance(progress: Progress, window: Window, size: IntegrationSize, log: F
       )
     }
 
+    invariant every signals: Signals {
+      if window.shows(signals, baseline) and progress.is_at(window.span.start, signals, size, log) {
+        sum.holds(carried(signals, log, baseline, size, reached(window.span, integration, size)))
+          and every each in kept {
+            each.visibility.holds(signals.integration(each.integration, size))
+          }
+      }
+    }
+
+    prove every signals: Signals {
+      if signals.lower.span.shared_with(signals.upper.span) == shared {
+        steps_right(signals, log, baseline, shared, window.span, integration, size)
+      }
+    } by {
+      one_step(signals, log, baseline, shared, window.span, integration, size)
+    }
+
     whole = period(integration, size)
     recorded = whole.shared_with(shared) else continue
     causes = log.causes(baseline, whole)
     if causes.is_empty() {
-      sum += window.cross_multiply(baseline, whole)
+      more = window.cross_multiply(baseline, whole)
+      prove every signals: Signals {
+        if window.shows(signals, baseline)
+            and progress.is_at(window.span.start, signals, size, log) {
+          (sum + more).holds(so_far(signals, log, baseline, window.span, integration, size))
+        }
+      } by {
+        visibility.sums_add(
+          sum,
+          more,
+          carried(signals, log, baseline, size, reached(window.span, integration, size)),
+          signals.during(
+            reached(window.span, integration, size),
+            reached(window.span, integration + 1, size),
+          ),
+        )
+      }
+
+      sum += more
       if window.span.start < recorded.end <= window.span.end {
         kept.push(Kept { integration, visibility: replace(edit sum, Visibility {}) })
       }

@@ -125,6 +125,11 @@ pub spec fn correlation(lower: Block, upper: Block, start: Int, end: Int) -> Sum
   correlation(lower, upper, start, end - 1).plus(product(lower, upper, end - 1))
 }
 
+// Whether the block has just what the whole signal has during the window.
+pub spec fn is_excerpt(block: Block?, signal: Block, window: Span) -> Bool {
+  every time in window.start..window.end { block?.sample(time) == signal.sample(time) }
+}
+
 // Sums lower × conjugate(upper) over the samples of the period that both blocks have.
 pub fn cross_multiply(lower: Block, upper: Block, period: Span) -> Visibility {
   require period.size() <= max_integration

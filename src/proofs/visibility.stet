@@ -28,7 +28,7 @@ proof fn lined_up(lower: Block, upper: Block, span: Span, count: Int) {
   if count > 0 { lined_up(lower, upper, span, count - 1) }
 }
 
-proof fn only_shared_samples_count(lower: Block, upper: Block, start: Int, end: Int) {
+pub proof fn only_shared_samples_count(lower: Block, upper: Block, start: Int, end: Int) {
   decreases end - start
   claim correlation(lower, upper, start, end) == correlation(
     lower,
@@ -56,4 +56,42 @@ proof fn adds_exactly(x: Int, y: Int) {
     prove -largest_part - F64(y) == F64(1 - (1 << 53) - y)
     prove (F64(x) >= F64(1 - (1 << 53) - y)) == (x >= 1 - (1 << 53) - y)
   }
+}
+
+pub proof fn correlations_join(lower: Block, upper: Block, start: Int, middle: Int, end: Int) {
+  require start <= middle <= end
+  decreases end - middle
+  claim correlation(lower, upper, start, middle).plus(correlation(lower, upper, middle, end))
+    == correlation(lower, upper, start, end)
+
+  if middle < end { correlations_join(lower, upper, start, middle, end - 1) }
+}
+
+pub proof fn correlation_is_bounded(lower: Block, upper: Block, start: Int, end: Int) {
+  require start <= end
+  decreases end - start
+
+  spec sum = correlation(lower, upper, start, end)
+  claim 0 <= sum.weight <= end - start
+  claim sum.real.abs() <= 32_768 * sum.weight and sum.imaginary.abs() <= 32_768 * sum.weight
+
+  if start < end { correlation_is_bounded(lower, upper, start, end - 1) }
+}
+
+pub proof fn holds_one_sum(visibility: Visibility, sum: Sum) {
+  require visibility.holds(sum)
+  claim visibility.is_whole() and visibility.sum() == sum
+
+  adds_exactly(sum.real, 0)
+  adds_exactly(sum.imaginary, 0)
+  adds_exactly(sum.weight, 0)
+}
+
+pub proof fn sums_add(first: Visibility, second: Visibility, x: Sum, y: Sum) {
+  require first.holds(x), second.holds(y), x.plus(y).fits()
+  claim (first + second).holds(x.plus(y))
+
+  adds_exactly(x.real, y.real)
+  adds_exactly(x.imaginary, y.imaginary)
+  adds_exactly(x.weight, y.weight)
 }
