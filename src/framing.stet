@@ -52,6 +52,9 @@ fn has_right_checksum(record: [u8]) -> Bool {
 pub fn parse_header(bytes: [u8], integration: IntegrationSize) -> Header {
   require bytes.size == header_bytes
   claim if succeeds { result.offset == bytes.load_le64(8) }
+  claim if succeeds {
+    result.antenna == bytes.load_le16(4) and result.frame_samples == bytes.load_le16(6)
+  }
 
   claim if bytes.load_le64(8) > integration { fails }
 
@@ -68,9 +71,19 @@ pub fn Header.frame_bytes(self) -> Size {
   frame_prefix_bytes + sample_bytes * @frame_samples + checksum_bytes
 }
 
+// Whether this is the stream's frame with this number, and its checksum is right.
+pub spec fn Header.is_intact(self, frame: [u8], number: Int) -> Bool {
+  frame.size == 14 + 2 * @frame_samples
+    and little_endian(frame[..2]) == @antenna
+    and little_endian(frame[2..10]) == number
+    and little_endian(frame[frame.size - 4..]) == crc.crc32(0, frame[..frame.size - 4])
+}
+
 // Returns the samples of a frame, after checking that it's this antenna's frame with this number.
 pub fn Header.unpack(self, frame: [u8], number: Size) -> [u8] {
   require frame.size == @frame_bytes()
+  claim succeeds == @is_intact(frame, number)
+  claim if succeeds { result == frame[10..frame.size - 4] }
 
   if not has_right_checksum(frame) { fail Problem.damaged_frame(number) }
   if frame.load_le16(0) != @antenna or frame.load_le64(2) != number {

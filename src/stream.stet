@@ -1,4 +1,6 @@
 // Reads the antennas' files.
+part proofs/stream
+
 import io
 import ./baselines { Antenna, AntennaCount }
 import ./framing { Header, Problem, header_bytes }
@@ -38,8 +40,46 @@ pub fn Stream.span(self) -> Span? {
   spans.between(@header.offset, @header.offset + @frames * @header.frame_samples)
 }
 
+// A frame of a file with these contents, or nothing if the file doesn't have all of it.
+spec fn frame_in(contents: [u8], header: Header, number: Int) -> [u8] {
+  size = 14 + 2 * header.frame_samples
+  at = 20 + number * size
+  if 0 <= at <= contents.size - size { contents[at..at + size] } else { [] }
+}
+
+// The two bytes of the sample that was taken at this time.
+spec fn sample_in(contents: [u8], header: Header, time: Int) -> (u8?, u8?) {
+  index = time - header.offset
+  frame = frame_in(contents, header, index / header.frame_samples)
+  at = 10 + 2 * (index % header.frame_samples)
+  (frame.get(at), frame.get(at + 1))
+}
+
+// Whether the bytes are the file's samples from this time on.
+spec fn are_samples(bytes: [u8], contents: [u8], header: Header, start: Int) -> Bool {
+  every index in 0..bytes.size / 2 {
+    sample_in(contents, header, start + index) == (bytes.get(2 * index), bytes.get(2 * index + 1))
+  }
+}
+
+spec fn is_intact_at(contents: [u8], header: Header, time: Int) -> Bool {
+  number = (time - header.offset) / header.frame_samples
+  header.is_intact(frame_in(contents, header, number), number)
+}
+
 // Returns the samples that were taken during the window, or none if the stream has none of them.
 pub fn Stream.read(self, window: Span) -> Block? {
+  claim never uses files except [files.read]
+  claim if succeeds { result?.span == @span()?.shared_with(window) }
+
+  // Each sample is the one that the file has for that moment, and its frame is intact.
+  claim every contents: List<u8> {
+    if succeeds and result is some(block) and io.holds(@file.name, contents) {
+      are_samples(block.bytes, contents, @header, block.span.start)
+        and every time in block.span.start..block.span.end { is_intact_at(contents, @header, time) }
+    }
+  }
+
   span = try @span()?.shared_with(window)
   (frame_samples, frame_bytes) = (@header.frame_samples, @header.frame_bytes())
 
@@ -54,10 +94,39 @@ pub fn Stream.read(self, window: Span) -> Block? {
   var bytes = List<u8>()
   bytes.reserve(sample_bytes * span.size())
   for number in first_frame..end_frame {
+    invariant bytes.size == 2 * (min(max(number * frame_samples, start), end) - start)
+    invariant every contents: List<u8> {
+      if io.holds(@file.name, contents) {
+        are_samples(bytes, contents, @header, span.start)
+          and every time in span.start..span.start + bytes.size / 2 {
+            is_intact_at(contents, @header, time)
+          }
+      }
+    }
+
     frame = frames.chunk(number - first_frame, frame_bytes)
     samples = @header.unpack(frame, number) catch problem { fail bad(@file, problem) }
     from = max(start - number * frame_samples, 0)
     to = min(end - number * frame_samples, frame_samples)
+    prove number * frame_samples + from == start + bytes.size / 2
+    prove from < to
+    prove every contents: List<u8> {
+      if io.holds(@file.name, contents) { frame == frame_in(contents, @header, number) }
+    } by {
+      frame_of_read(contents, @header, frames, first_frame, end_frame, number)
+    }
+
+    prove every contents: List<u8> {
+      if io.holds(@file.name, contents) {
+        are_samples(bytes + samples[2 * from..2 * to], contents, @header, span.start)
+          and every time in span.start..span.start + bytes.size / 2 + to - from {
+            is_intact_at(contents, @header, time)
+          }
+      }
+    } by {
+      frame_follows(contents, @header, bytes, span.start, number, from, to)
+    }
+
     bytes.extend(samples[sample_bytes * from..sample_bytes * to])
   }
 
@@ -78,6 +147,7 @@ pub BadArray is Shown {
 // All the antennas' streams, by antenna, and the integration size that they're correlated at.
 pub type Recording { pub readonly streams: List<Stream>, pub readonly integration: IntegrationSize }
   claim every stream in @streams { stream.header.offset <= @integration }
+  claim every antenna, stream in @streams { stream.header.antenna == antenna }
 
 pub fn Recording.antennas(self) -> AntennaCount { @streams.size }
 

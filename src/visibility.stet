@@ -107,7 +107,7 @@ pub spec fn Block.sample(self, time: Int) -> (Int, Int)? {
   (twos_complement(@bytes[at]), twos_complement(@bytes[at + 1]))
 }
 
-spec fn twos_complement(byte: u8) -> Int {
+pub spec fn twos_complement(byte: u8) -> Int {
   if byte < 128 { byte } else { Int(byte) - 256 }
 }
 
