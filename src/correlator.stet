@@ -1,12 +1,15 @@
 // Runs a whole recording through the cores. Only one window of it is in memory at a time.
+part proofs/correlator
+
 import cores
 import tasks
-import ./baselines
-import ./flags { FlagLog }
-import ./integrate { Discard, Progress, Window }
+import ./baselines { AntennaCount, Baseline }
+import ./flags { Cause, FlagLog }
+import ./integrate { Discard, Kept, Outcome, Progress, Window, is_flagged, lists_causes }
 import ./spans { Span }
 import ./stream { Recording }
 import ./tallies
+import ./visibility { IntegrationSize, Visibility }
 
 // A window is large enough that handing out its work costs little, and small enough to stay in the
 // processor's cache. It also has few enough integrations that their outcomes take little memory.
@@ -19,15 +22,6 @@ pub Interrupted is Shown {
   fn text(self) -> LogLine { "the run was interrupted" }
 }
 
-// Leaves out a baseline whose antennas never recorded at the same time.
-fn starting_progress(recording: Recording) -> List<Progress> {
-  baselines.all(recording.antennas()).filter_map(baseline => {
-    lower = try recording.streams[baseline.lower].span()
-    upper = try recording.streams[baseline.upper].span()
-    Progress { baseline, shared: try lower.shared_with(upper) }
-  })
-}
-
 // Credits each kept integration to the tallies. Passes each discarded one to `report`, in order of
 // integration and then of baseline.
 pub fn run<E>(
@@ -36,26 +30,207 @@ pub fn run<E>(
   max_samples: Size = max_window_samples,
   report: fn(Discard) fails E,
 ) {
-  size = recording.integration
-  end = recording.streams.filter_map(stream => stream.span()?.end).max() else return
+  claim never uses tallies.credit except [keep]
+
+  // Even in a run that goes on to fail, nothing that's flagged is ever credited.
+  claim before keep(baseline, integration, _) { should_keep(recording, log, baseline, integration) }
+
+  // Each discard has all of its reasons, once each.
+  claim before discard(baseline, integration, causes, _) {
+    lists_causes(causes, log, baseline, integration, recording.integration)
+  }
+
+  // A run that succeeds has kept or discarded each integration exactly once, as the flags say.
+  claim if succeeds {
+    every baseline: Baseline {
+      every integration: Size {
+        keep(baseline, integration).calls.size
+            == Int(should_keep(recording, log, baseline, integration))
+          and discard(baseline, integration).calls.size
+            == Int(should_discard(recording, log, baseline, integration))
+      }
+    }
+  }
+
+  end = last_end(recording)
   var all_progress = starting_progress(recording)
   max_integrations = max_window_outcomes.ceil_div(max(all_progress.size, 1))
-  step = min(max_samples, max_integrations * size)
+  step = min(max_samples, max_integrations * recording.integration)
 
   for start in 0..end by step {
+    invariant follows_each_baseline(all_progress, recording)
+    invariant has_settled_up_to(start, recording, log)
+
     if not tasks.yield_now() { fail Interrupted {} }
 
-    span = Span { start, end: start + step }
-    window = Window { span, blocks: cores.map(recording.streams, stream => stream.read(span)) }
-    outcomes = cores.map(all_progress, progress => {
-      outcome = integrate.advance(progress, window, size, log)
-      for kept in outcome.kept { tallies.credit(progress.baseline, kept.visibility) }
-      outcome
-    })
-
+    window = read_window(recording, Span { start, end: start + step })
+    outcomes = settle_all(all_progress, window, recording, log)
     all_progress = outcomes.map(outcome => outcome.progress)
-    var discards = outcomes.flat_map(outcome => outcome.discards)
-    discards.sort_by_int(discard => discard.integration)
-    for discard in discards { report(discard) }
+    discard_in_order(outcomes.flat_map(outcome => outcome.discards), report)
   }
+}
+
+spec fn should_keep(
+  recording: Recording,
+  log: FlagLog,
+  baseline: Baseline,
+  integration: Int,
+) -> Bool {
+  has_samples(recording, baseline, integration)
+    and not is_flagged(log, baseline, integration, recording.integration)
+}
+
+spec fn should_discard(
+  recording: Recording,
+  log: FlagLog,
+  baseline: Baseline,
+  integration: Int,
+) -> Bool {
+  has_samples(recording, baseline, integration)
+    and is_flagged(log, baseline, integration, recording.integration)
+}
+
+// When both of the baseline's antennas were recording.
+spec fn shared_span(recording: Recording, baseline: Baseline) -> Span? {
+  lower = try recording.streams.get(baseline.lower)?.span
+  upper = try recording.streams.get(baseline.upper)?.span
+  lower.shared_with(upper)
+}
+
+// Whether both antennas took a sample at some moment of the integration.
+spec fn has_samples(recording: Recording, baseline: Baseline, integration: Int) -> Bool {
+  shared_span(recording, baseline) is some(shared)
+    and integrate.is_recorded(shared, integration, recording.integration)
+}
+
+fn last_end(recording: Recording) -> Size {
+  claim every stream in recording.streams {
+    if stream.span is some(span) { span.end <= result }
+  }
+
+  recording.streams.filter_map(stream => stream.span?.end).max() else 0
+}
+
+// Leaves out a baseline whose antennas never recorded at the same time.
+fn starting_progress(recording: Recording) -> List<Progress> {
+  claim follows_each_baseline(result, recording)
+
+  var all_progress = List<Progress>()
+  for number, baseline in baselines.all(recording.antennas()) {
+    invariant follows_first_baselines(all_progress, recording, number)
+
+    proof only_one_has_number(baseline)
+    lower = recording.streams[baseline.lower].span else continue
+    upper = recording.streams[baseline.upper].span else continue
+    shared = lower.shared_with(upper) else continue
+    all_progress.push(Progress { baseline, shared })
+  }
+
+  proof all_are_numbered(recording.antennas())
+  all_progress
+}
+
+fn read_window(recording: Recording, span: Span) -> Window {
+  claim if succeeds { result.span == span }
+
+  Window { span, blocks: cores.map(recording.streams, stream => stream.read(span)) }
+}
+
+// Takes every baseline through the window, on all cores.
+fn settle_all(
+  all_progress: [Progress],
+  window: Window,
+  recording: Recording,
+  log: FlagLog,
+) -> List<Outcome> {
+  proved require follows_each_baseline(all_progress, recording)
+  claim before keep(baseline, integration, _) { should_keep(recording, log, baseline, integration) }
+  claim if succeeds { has_kept_window(recording, log, window.span) }
+  claim if succeeds {
+    follows_each_baseline(result.map(outcome => outcome.progress), recording)
+  }
+
+  claim if succeeds {
+    are_discards_of(result.flat_map(outcome => outcome.discards), recording, log, window.span)
+  }
+
+  size = recording.integration
+  outcomes = cores.map(all_progress, progress => settle(progress, window, size, log))
+  proof outcomes_cover_window(outcomes, all_progress, window, recording, log)
+  prove every baseline: Baseline {
+    every integration: Size {
+      keep(baseline, integration).calls.size == all_progress.count(
+        progress => baseline == progress.baseline
+          and is_kept_in(window.span, progress, integration, size, log)
+      )
+    }
+  }
+
+  outcomes
+}
+
+// Takes one baseline through the window, and credits the integrations that it keeps there.
+fn settle(progress: Progress, window: Window, size: IntegrationSize, log: FlagLog) -> Outcome {
+  claim if succeeds { is_outcome_of(result, progress, window, size, log) }
+  claim before keep(baseline, integration, _) {
+    baseline == progress.baseline and is_kept_in(window.span, progress, integration, size, log)
+  }
+
+  claim if succeeds {
+    every baseline: Baseline {
+      every integration: Size {
+        keep(baseline, integration).calls.size == Int(
+          baseline == progress.baseline
+            and is_kept_in(window.span, progress, integration, size, log)
+        )
+      }
+    }
+  }
+
+  outcome = integrate.advance(progress, window, size, log)
+  for at, kept in outcome.kept {
+    invariant has_kept(progress.baseline, outcome.kept[..at])
+
+    keep(progress.baseline, kept.integration, kept.visibility)
+  }
+
+  outcome
+}
+
+fn discard_in_order<E>(take discards: List<Discard>, report: fn(Discard) fails E) {
+  claim before discard(baseline, integration, causes, _) {
+    any each in discards {
+      each.baseline == baseline and each.integration == integration and each.causes == causes
+    }
+  }
+
+  claim if succeeds { has_discarded(discards) }
+
+  discards.sort_by_int(each => each.integration)
+  for at, each in discards {
+    invariant has_discarded(discards[..at])
+
+    discard(each.baseline, each.integration, each.causes, report)
+  }
+}
+
+// The claims count the calls of these two functions by baseline and integration.
+fn keep(baseline: Baseline, _integration: Size, visibility: Visibility) {
+  claim before tallies.credit(credited, added) {
+    credited == baseline and identical(added, visibility)
+  }
+
+  claim tallies.credit.calls.size == 1
+  claim if succeeds { tallies.credit returned _ }
+
+  tallies.credit(baseline, visibility)
+}
+
+fn discard<E>(
+  baseline: Baseline,
+  integration: Size,
+  take causes: List<Cause>,
+  report: fn(Discard) fails E,
+) {
+  report(Discard { integration, baseline, causes })
 }

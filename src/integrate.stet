@@ -216,7 +216,7 @@ pub fn advance(progress: Progress, window: Window, size: IntegrationSize, log: F
 }
 
 // Whether a flag on either antenna covers any sample of the integration.
-spec fn is_flagged(log: FlagLog, baseline: Baseline, integration: Int, size: Int) -> Bool {
+pub spec fn is_flagged(log: FlagLog, baseline: Baseline, integration: Int, size: Int) -> Bool {
   any flag in log.flags {
     (flag.antenna == baseline.lower or flag.antenna == baseline.upper)
       and flag.span.start < (integration + 1) * size
@@ -225,7 +225,7 @@ spec fn is_flagged(log: FlagLog, baseline: Baseline, integration: Int, size: Int
 }
 
 // Whether the list has each reason why the integration is flagged exactly once, and nothing else.
-spec fn lists_causes(
+pub spec fn lists_causes(
   causes: [Cause],
   log: FlagLog,
   baseline: Baseline,
@@ -245,15 +245,15 @@ spec fn lists_causes(
   }
 }
 
-spec fn is_recorded(shared: Span, integration: Int, size: Int) -> Bool {
+pub spec fn is_recorded(shared: Span, integration: Int, size: Int) -> Bool {
   shared.start < (integration + 1) * size and integration * size < shared.end
 }
 
-spec fn starts_in(window: Span, shared: Span, integration: Int, size: Int) -> Bool {
+pub spec fn starts_in(window: Span, shared: Span, integration: Int, size: Int) -> Bool {
   is_recorded(shared, integration, size) and window.has(integration * size)
 }
 
-spec fn ends_in(window: Span, shared: Span, integration: Int, size: Int) -> Bool {
+pub spec fn ends_in(window: Span, shared: Span, integration: Int, size: Int) -> Bool {
   is_recorded(shared, integration, size)
     and window.has(min((integration + 1) * size, shared.end) - 1)
 }

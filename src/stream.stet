@@ -8,7 +8,12 @@ import ./spans { Span }
 import ./visibility { Block, IntegrationSize, sample_bytes }
 
 // An open stream. It keeps no position, so any core can read any part of it.
-pub type Stream { file: io.File, pub readonly header: Header, frames: Size }
+pub type Stream {
+  file: io.File,
+  pub readonly header: Header,
+  pub readonly span: Span?,  // when its samples were taken, or none if it has no frames
+}
+  claim if @span is some(taken) { taken.start == @header.offset }
 
 pub data BadStream { name: Text, problem: Problem }
 
@@ -32,12 +37,8 @@ fn open(path: Path, integration: IntegrationSize) -> Stream {
   body_bytes = stat.size - header_bytes
   if body_bytes % header.frame_bytes() != 0 { fail bad(file, :cut_short) }
 
-  Stream { file, header, frames: body_bytes / header.frame_bytes() }
-}
-
-// When the stream's samples were taken, or none if it has no frames.
-pub fn Stream.span(self) -> Span? {
-  spans.between(@header.offset, @header.offset + @frames * @header.frame_samples)
+  samples = body_bytes / header.frame_bytes() * header.frame_samples
+  Stream { file, header, span: spans.between(header.offset, header.offset + samples) }
 }
 
 // A frame of a file with these contents, or nothing if the file doesn't have all of it.
@@ -70,7 +71,7 @@ spec fn is_intact_at(contents: [u8], header: Header, time: Int) -> Bool {
 // Returns the samples that were taken during the window, or none if the stream has none of them.
 pub fn Stream.read(self, window: Span) -> Block? {
   claim never uses files except [files.read]
-  claim if succeeds { result?.span == @span()?.shared_with(window) }
+  claim if succeeds { result?.span == @span?.shared_with(window) }
 
   // Each sample is the one that the file has for that moment, and its frame is intact.
   claim every contents: List<u8> {
@@ -80,7 +81,7 @@ pub fn Stream.read(self, window: Span) -> Block? {
     }
   }
 
-  span = try @span()?.shared_with(window)
+  span = try @span?.shared_with(window)
   (frame_samples, frame_bytes) = (@header.frame_samples, @header.frame_bytes())
 
   // These count from the stream's first sample.
