@@ -5,7 +5,7 @@ import cores
 import tasks
 import ./baselines { AntennaCount, Baseline }
 import ./flags { Cause, FlagLog }
-import ./integrate { Discard, Kept, Outcome, Progress, Window, is_flagged, lists_causes }
+import ./integrate { Discard, Kept, Outcome, Progress, Signals, Window, is_flagged, lists_causes }
 import ./spans { Span }
 import ./stream { Recording }
 import ./tallies
@@ -35,6 +35,15 @@ pub fn run<E>(
   // Even in a run that goes on to fail, nothing that's flagged is ever credited.
   claim before keep(baseline, integration, _) { should_keep(recording, log, baseline, integration) }
 
+  // Each credit is one whole integration of what the baseline's two files hold.
+  claim before keep(baseline, integration, visibility) {
+    every signals: Signals {
+      if recorded(recording, baseline, signals) {
+        visibility.holds(signals.integration(integration, recording.integration))
+      }
+    }
+  }
+
   // Each discard has all of its reasons, once each.
   claim before discard(baseline, integration, causes, _) {
     lists_causes(causes, log, baseline, integration, recording.integration)
@@ -60,6 +69,13 @@ pub fn run<E>(
   for start in 0..end by step {
     invariant follows_each_baseline(all_progress, recording)
     invariant has_settled_up_to(start, recording, log)
+    invariant every progress in all_progress {
+      every signals: Signals {
+        if recorded(recording, progress.baseline, signals) {
+          progress.is_at(start, signals, recording.integration, log)
+        }
+      }
+    }
 
     if not tasks.yield_now() { fail Interrupted {} }
 
@@ -90,6 +106,12 @@ spec fn should_discard(
     and is_flagged(log, baseline, integration, recording.integration)
 }
 
+spec fn recorded(recording: Recording, baseline: Baseline, signals: Signals) -> Bool {
+  baseline.upper < recording.streams.size
+    and recording.streams[baseline.lower].recorded(signals.lower)
+    and recording.streams[baseline.upper].recorded(signals.upper)
+}
+
 // When both of the baseline's antennas were recording.
 spec fn shared_span(recording: Recording, baseline: Baseline) -> Span? {
   lower = try recording.streams.get(baseline.lower)?.span
@@ -114,6 +136,7 @@ fn last_end(recording: Recording) -> Size {
 // Leaves out a baseline whose antennas never recorded at the same time.
 fn starting_progress(recording: Recording) -> List<Progress> {
   claim follows_each_baseline(result, recording)
+  claim every progress in result { progress.unfinished.holds(visibility.Sum {}) }
 
   var all_progress = List<Progress>()
   for number, baseline in baselines.all(recording.antennas()) {
@@ -132,8 +155,21 @@ fn starting_progress(recording: Recording) -> List<Progress> {
 
 fn read_window(recording: Recording, span: Span) -> Window {
   claim if succeeds { result.span == span }
+  claim every baseline: Baseline {
+    every signals: Signals {
+      if succeeds and recorded(recording, baseline, signals) { result.shows(signals, baseline) }
+    }
+  }
 
-  Window { span, blocks: cores.map(recording.streams, stream => stream.read(span)) }
+  blocks = cores.map(recording.streams, stream => stream.read(span))
+  prove blocks.size == recording.streams.size
+  prove every antenna, stream in recording.streams {
+    every signal: visibility.Block {
+      if stream.recorded(signal) { visibility.is_excerpt(blocks[antenna], signal, span) }
+    }
+  }
+
+  Window { span, blocks }
 }
 
 // Takes every baseline through the window, on all cores.
@@ -145,6 +181,21 @@ fn settle_all(
 ) -> List<Outcome> {
   proved require follows_each_baseline(all_progress, recording)
   claim before keep(baseline, integration, _) { should_keep(recording, log, baseline, integration) }
+  claim before keep(baseline, integration, visibility) {
+    any progress in all_progress {
+      progress.baseline == baseline
+        and is_whole_integration(
+          visibility, integration, progress, window, recording.integration, log,
+        )
+    }
+  }
+
+  claim if succeeds {
+    result.size == all_progress.size and every at, outcome in result {
+      is_outcome_of(outcome, all_progress[at], window, recording.integration, log)
+    }
+  }
+
   claim if succeeds { has_kept_window(recording, log, window.span) }
   claim if succeeds {
     follows_each_baseline(result.map(outcome => outcome.progress), recording)
@@ -172,8 +223,10 @@ fn settle_all(
 // Takes one baseline through the window, and credits the integrations that it keeps there.
 fn settle(progress: Progress, window: Window, size: IntegrationSize, log: FlagLog) -> Outcome {
   claim if succeeds { is_outcome_of(result, progress, window, size, log) }
-  claim before keep(baseline, integration, _) {
-    baseline == progress.baseline and is_kept_in(window.span, progress, integration, size, log)
+  claim before keep(baseline, integration, visibility) {
+    baseline == progress.baseline
+      and is_kept_in(window.span, progress, integration, size, log)
+      and is_whole_integration(visibility, integration, progress, window, size, log)
   }
 
   claim if succeeds {

@@ -68,6 +68,15 @@ spec fn is_intact_at(contents: [u8], header: Header, time: Int) -> Bool {
   header.is_intact(frame_in(contents, header, number), number)
 }
 
+// Whether the signal is all that this stream recorded. Nothing can prove that a file stays as it
+// is, so this says that every read so far has agreed with a file that has those samples.
+pub spec fn Stream.recorded(self, signal: Block) -> Bool {
+  @span == signal.span and any contents: List<u8> {
+    io.holds(@file.name, contents)
+      and are_samples(signal.bytes, contents, @header, signal.span.start)
+  }
+}
+
 // Returns the samples that were taken during the window, or none if the stream has none of them.
 pub fn Stream.read(self, window: Span) -> Block? {
   claim never uses files except [files.read]
@@ -79,6 +88,10 @@ pub fn Stream.read(self, window: Span) -> Block? {
       are_samples(block.bytes, contents, @header, block.span.start)
         and every time in block.span.start..block.span.end { is_intact_at(contents, @header, time) }
     }
+  }
+
+  claim every signal: Block {
+    if succeeds and @recorded(signal) { visibility.is_excerpt(result, signal, window) }
   }
 
   span = try @span?.shared_with(window)
@@ -131,7 +144,20 @@ pub fn Stream.read(self, window: Span) -> Block? {
     bytes.extend(samples[sample_bytes * from..sample_bytes * to])
   }
 
-  Block { span, bytes }
+  block = Block { span, bytes }
+  prove every signal: Block {
+    every contents: List<u8> {
+      if io.holds(@file.name, contents)
+          and @span == signal.span
+          and are_samples(signal.bytes, contents, @header, signal.span.start) {
+        visibility.is_excerpt(block, signal, window)
+      }
+    }
+  } by {
+    same_file_same_samples(contents, @header, block, signal, window)
+  }
+
+  block
 }
 
 pub type BadArray = repeated(antenna: Antenna, first: Text, second: Text) | missing(antenna: Int)

@@ -99,6 +99,31 @@ spec fn is_kept_in(
     and not is_flagged(log, progress.baseline, integration, size)
 }
 
+spec fn leads_into(
+  window: Window,
+  progress: Progress,
+  signals: Signals,
+  size: IntegrationSize,
+  log: FlagLog,
+) -> Bool {
+  window.shows(signals, progress.baseline) and progress.is_at(window.span.start, signals, size, log)
+}
+
+spec fn is_whole_integration(
+  visibility: Visibility,
+  integration: Int,
+  progress: Progress,
+  window: Window,
+  size: IntegrationSize,
+  log: FlagLog,
+) -> Bool {
+  every signals: Signals {
+    if leads_into(window, progress, signals, size, log) {
+      visibility.holds(signals.integration(integration, size))
+    }
+  }
+}
+
 spec fn is_outcome_of(
   outcome: Outcome,
   progress: Progress,
@@ -108,6 +133,11 @@ spec fn is_outcome_of(
 ) -> Bool {
   outcome.progress.baseline == progress.baseline
     and outcome.progress.shared == progress.shared
+    and (every signals: Signals {
+      if leads_into(window, progress, signals, size, log) {
+        outcome.progress.is_at(window.span.end, signals, size, log)
+      }
+    })
     and (every each in outcome.discards {
       each.baseline == progress.baseline
         and lists_causes(each.causes, log, each.baseline, each.integration, size)

@@ -47,3 +47,26 @@ proof fn frame_follows(
       and (time - header.offset) % header.frame_samples == time - next + from
   }
 }
+
+proof fn same_file_same_samples(
+  contents: [u8],
+  header: Header,
+  block: Block,
+  signal: Block,
+  window: Span,
+) {
+  require signal.span.shared_with(window) == block.span
+  require are_samples(block.bytes, contents, header, block.span.start)
+  require are_samples(signal.bytes, contents, header, signal.span.start)
+  claim visibility.is_excerpt(block, signal, window)
+
+  prove every time in block.span.start..block.span.end {
+    block.sample(time) == signal.sample(time)
+  } by {
+    (i, j) = (time - block.span.start, time - signal.span.start)
+    prove sample_in(contents, header, block.span.start + i)
+      == (block.bytes.get(2 * i), block.bytes.get(2 * i + 1))
+    prove sample_in(contents, header, signal.span.start + j)
+      == (signal.bytes.get(2 * j), signal.bytes.get(2 * j + 1))
+  }
+}
