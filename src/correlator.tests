@@ -1,9 +1,9 @@
+import json { Json }
 import system { FakeDisk }
-import ./baselines { Baseline }
-import ./flags { Cause, Flag, Reason }
+import ./flags { Flag, Reason }
 import ./helpers { is_balanced, record }
+import ./live
 import ./tallies { Accounts, BaselineSum, Snapshot, new_accounts }
-import ./visibility { Visibility }
 
 with Fs, Disk, FileInfo, FileControl = FakeDisk.new(), Accounts = new_accounts(4)
 
@@ -26,22 +26,27 @@ fn Night.parts(self, antenna: Int) -> List<Int> {
   )
 }
 
-fn Night.correlate(self, window: Size) -> List<Discard> {
-  var paths = List<Path>()
+fn Night.write_streams(self) {
   for antenna, dish in @dishes {
     Fs.files["s{antenna}"] =
       record(antenna, u64(@offset(antenna)), dish.frame_samples, @parts(antenna))
-    paths.push("./s{antenna}")
   }
+}
 
+fn Night.run<E>(self, window: Size, report: fn(Discard) fails E) {
   log = FlagLog.of(@faults.map(fault => Flag {
     antenna: fault.antenna,
     span: Span { start: fault.start, end: fault.start + fault.length },
     reason: fault.reason,
   }))
 
+  run(stream.open_all(["s0", "s1", "s2", "s3"], @size), log, window, report)
+}
+
+fn Night.correlate(self, window: Size) -> List<Discard> {
+  @write_streams()
   var discards = List<Discard>()
-  run(stream.open_all(paths, @size), log, window, discard => discards.push(discard))
+  @run(window, discard => discards.push(discard))
   discards
 }
 
@@ -75,6 +80,23 @@ fn Night.causes(self, lower: Int, upper: Int, integration: Int) -> List<Cause> {
   causes
 }
 
+const pairs = [(0, 1), (0, 2), (1, 2), (0, 3), (1, 3), (2, 3)]
+
+// Every sum that each baseline may have during a run: that of its first few unflagged integrations.
+fn Night.stages(self) -> List<List<BaselineSum>> {
+  pairs.map(((lower, upper)) => {
+    var sum = BaselineSum {}, stages: List<BaselineSum> = [sum]
+    for integration in 0..64 / @size + 1 {
+      visibility = @visibility(lower, upper, integration)
+      if visibility.weight == 0.0 or not @causes(lower, upper, integration).is_empty() { continue }
+      sum = BaselineSum { total: sum.total + visibility, integrations: sum.integrations + 1 }
+      stages.push(sum)
+    }
+
+    stages
+  })
+}
+
 fn Night.expected(self) -> (Snapshot, List<Discard>) {
   var sums = Snapshot {
     tallies: List.filled(4, Visibility {}),
@@ -83,7 +105,7 @@ fn Night.expected(self) -> (Snapshot, List<Discard>) {
 
   var discards = List<Discard>()
   for integration in 0..64 / @size + 1 {
-    for number, (lower, upper) in [(0, 1), (0, 2), (1, 2), (0, 3), (1, 3), (2, 3)] {
+    for number, (lower, upper) in pairs {
       visibility = @visibility(lower, upper, integration)
       causes = @causes(lower, upper, integration)
       if visibility.weight == 0.0 { continue }
@@ -129,20 +151,99 @@ test "the size of a window changes nothing" {
   expect (tallies.snapshot(4), discards) == stormy.expected()
 }
 
-test "the tallies balance at every step of a run, in any order of the cores" {
-  discards = always(
-    () => is_balanced(tallies.snapshot(4)),
-    () => simulate(only: [], () => stormy.correlate(6)),
-  )
+// Whether the tallies balance, and are made of whole, unflagged integrations, each counted once.
+fn is_sound(stages: [List<BaselineSum>]) -> Bool {
+  sums = tallies.snapshot(4)
+  is_balanced(sums) and every number, sum in sums.baselines { stages[number].has(sum) }
+}
+
+test "the sums are sound at every step of any night" (night: Night, window: Small) {
+  stages = night.stages()
+  _ = always(() => is_sound(stages), () => night.correlate(window))
+}
+
+test "the sums are sound at every step of a run, in any order of the cores" {
+  stages = stormy.stages()
+  window = each(3, 6)
+  discards =
+    always(() => is_sound(stages), () => simulate(only: [], () => stormy.correlate(window)))
   expect (tallies.snapshot(4), discards) == stormy.expected()
 }
 
-test "whatever fails, the tallies balance, and a run that succeeds is complete" {
+test "whatever fails, the sums are sound, and a run that succeeds is complete" {
+  stages = stormy.stages()
   always(
-    () => is_balanced(tallies.snapshot(4)),
+    () => is_sound(stages),
     () => simulate(() => {
       discards = stormy.correlate(6) catch _ { return }
       expect (tallies.snapshot(4), discards) == stormy.expected()
+    }),
+  )
+}
+
+test "a damaged frame fails the run, and leaves the sums sound" {
+  stormy.write_streams()
+  frame = each(0..4)
+  Fs.files["s0"][20 + 20 * frame + 10] ^= 1
+  expect stormy.run(each(1, 3, 5), _ => {}) fails stream.BadStream {
+    problem: :damaged_frame(_),
+    ..,
+  }
+
+  expect is_sound(stormy.stages())
+}
+
+// The part of live.json that tells the solver what each baseline has.
+data Published { baselines: List<PublishedSum> }
+data PublishedSum { real: Int, imaginary: Int, weight: Int }
+
+Published is Json
+
+fn published_totals() -> List<Visibility>? {
+  seen = try json.try_decode<Published>(try Fs.files.get("live.json")?.utf8())
+  seen.baselines.map(sum => Visibility {
+    real: F64(sum.real),
+    imaginary: F64(sum.imaginary),
+    weight: F64(sum.weight),
+  })
+}
+
+fn solver_sees_whole_integrations(stages: [List<BaselineSum>]) -> Bool {
+  if not Fs.files.has("live.json") { return true }
+  totals = published_totals() else return false
+  totals.size == 6
+    and every number, total in totals { stages[number].any(stage => stage.total == total) }
+}
+
+// Each discard takes a while to report, so live.json is updated between two windows.
+fn publish_stormy(after_discard: fn()) {
+  live.Feed { path: "live.json", antennas: 4, interval: 2s }.during(() => stormy.run(3, _ => {
+    _ = tasks.sleep(1s)
+    after_discard()
+  }))
+}
+
+test "the solver sees whole, unflagged integrations while the run goes on" {
+  stormy.write_streams()
+  stages = stormy.stages()
+  var weights = List<F64>()
+  always(
+    () => solver_sees_whole_integrations(stages),
+    () => publish_stormy(() => weights.push((published_totals() else [])[3].weight)),
+  )
+
+  // Baseline 0-3 keeps 2 samples before the flagged integration, and 4 after it.
+  expect weights.has(2.0)
+  expect published_totals() == stormy.expected().0.baselines.map(sum => sum.total)
+}
+
+test "whatever fails, the solver sees only whole, unflagged integrations" {
+  stormy.write_streams()
+  stages = stormy.stages()
+  always(
+    () => solver_sees_whole_integrations(stages),
+    () => simulate(() => {
+      publish_stormy(() => {}) catch _ {}
     }),
   )
 }
