@@ -22,6 +22,20 @@ test "each cause is given once, whatever the order of the log" {
   expect causes(rows, 0, 1) == [(0, :pointing), (0, :interference), (1, :pointing)]
 }
 
+// The proofs are about the flags that were read, so a row that's lost here would go unnoticed.
+test "every row of a log becomes its flag" (flags: List<Flag>, has_last_newline: Bool) {
+  rows = flags.map(flag => "{flag.antenna},{flag.span.start},{flag.span.end},{flag.reason.name}")
+  text = header + rows.join("\n") + if has_last_newline { "\n" } else { "" }
+  expect parse(text, baselines.max_antennas).flags == flags
+}
+
+test "a stray quote or a lost line break can't hide the next flag" {
+  rest = each(`"windy` + "\n", "windy\r", "windy,") + "1,1,2,pointing,calm\n"
+  expect parse("antenna,start,end,reason,note\n0,1,2,pointing," + rest, 2) fails csv.ParseError {
+    ..,
+  }
+}
+
 test "a log may have no flags, spaces, CR LF and more columns" {
   expect parse(header, 2).flags.is_empty()
   expect parse("note,antenna,start,end,reason\r\nwind, 1, 2, 3, pointing\r\n", 2).flags
