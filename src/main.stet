@@ -16,6 +16,9 @@ import ./visibility { IntegrationSize }
 // Nothing reaches a tally without holding the locks that keep both antennas in step.
 claim never uses Accounts except [tallies.credit, tallies.snapshot]
 
+// Nothing is credited except by the correlator, whose claims say what it may credit.
+claim never uses tallies.credit except [correlator.run]
+
 type Interval = Duration where it > 0s, "must be more than 0s"
 
 // Cross-multiplies every pair of antennas' streams, and writes the averaged visibilities, each
@@ -80,6 +83,9 @@ fn write_results(recording: Recording, log: FlagLog, folder: Path) {
 }
 
 fn run(options: Options) {
+  // A second pass would credit each integration again.
+  claim correlator.run.calls.size <= 1
+
   recording = stream.open_all(options.streams.map(file => file.path()), options.integration)
   log = read_flags(options.flags, recording.antennas())
   folder = options.out.path()
