@@ -215,9 +215,10 @@ fn solver_sees_whole_integrations(stages: [List<BaselineSum>]) -> Bool {
     and every number, total in totals { stages[number].any(stage => stage.total == total) }
 }
 
-// Each discard takes a while to report, so live.json is updated between two windows.
+// Each discard takes a while to report, so live.json is updated after the first window. That ends
+// partway through an integration, which some baselines keep and others discard.
 fn publish_stormy(after_discard: fn()) {
-  live.Feed { path: "live.json", antennas: 4, interval: 2s }.during(() => stormy.run(3, _ => {
+  live.Feed { path: "live.json", antennas: 4, interval: 2s }.during(() => stormy.run(5, _ => {
     _ = tasks.sleep(1s)
     after_discard()
   }))

@@ -53,12 +53,10 @@ pub fn new_accounts(antennas: AntennaCount) -> List<Account> {
 pub fn credit(baseline: Baseline, visibility: Visibility) {
   Baseline { lower, upper } = baseline
   atomic Accounts[lower, upper] {
+    lower_tally = Accounts.tally(lower).checked_add(visibility) else fail TooLarge { baseline }
+    upper_tally = Accounts.tally(upper).checked_add(visibility) else fail TooLarge { baseline }
     before = Accounts.baseline_sum(upper, lower)
-    (some(lower_tally), some(upper_tally), some(total)) = (
-      Accounts.tally(lower).checked_add(visibility),
-      Accounts.tally(upper).checked_add(visibility),
-      before.total.checked_add(visibility),
-    ) else fail TooLarge { baseline }
+    total = before.total.checked_add(visibility) else fail TooLarge { baseline }
     sum = BaselineSum { total, integrations: before.integrations + 1 }
 
     Accounts.set_tally(lower, lower_tally)

@@ -68,10 +68,9 @@ pub fn Visibility.checked_add(self, other: Visibility) -> Visibility? {
 
 const largest_part = 9_007_199_254_740_991.0  // 2^53 - 1
 
-// This subtracts, so that the test itself never rounds.
-fn has_room(part: F64, more: F64) -> Bool {
-  if more >= 0.0 { part <= largest_part - more } else { part >= -largest_part - more }
-}
+// This compares before adding, and the bound that matters is never rounded. It doesn't branch on a
+// sign, since that's slow, and the tallies' locks are held meanwhile.
+fn has_room(part: F64, more: F64) -> Bool { -largest_part - more <= part <= largest_part - more }
 
 // Returns the real part, the imaginary part and the weight.
 pub fn Visibility.whole_parts(self) -> (Int, Int, Int) {

@@ -49,6 +49,10 @@ proof fn adds_exactly(x: Int, y: Int) {
 
   prove (F64(y) >= 0.0) == (y >= 0)
 
+  if y > 0 { prove -largest_part - F64(y) <= -largest_part }
+  if y < 0 { prove largest_part - F64(y) >= largest_part }
+  if y == 0 { prove -largest_part - F64(y) == F64(1 - (1 << 53) - y) }
+  prove -largest_part <= F64(x) <= largest_part
   if y >= 0 {
     prove largest_part - F64(y) == F64((1 << 53) - 1 - y)
     prove (F64(x) <= F64((1 << 53) - 1 - y)) == (x <= (1 << 53) - 1 - y)
