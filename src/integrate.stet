@@ -98,7 +98,6 @@ fn Window.cross_multiply(self, baseline: Baseline, period: Span) -> Visibility {
   (some(lower), some(upper)) = (@blocks[baseline.lower], @blocks[baseline.upper])
     else return Visibility {}
   proof visibility.only_shared_samples_count(lower, upper, period.start, period.end)
-  proof visibility.only_shared_samples_count(lower, upper, start, end)
   visibility.cross_multiply(lower, upper, period)
 }
 

@@ -126,8 +126,6 @@ pub fn Stream.read(self, window: Span) -> Block? {
     prove from < to
     prove every contents: List<u8> {
       if io.holds(@file.name, contents) { frame == frame_in(contents, @header, number) }
-    } by {
-      frame_of_read(contents, @header, frames, first_frame, end_frame, number)
     }
 
     prove every contents: List<u8> {

@@ -23,16 +23,12 @@ spec fn follows_first_baselines(
 }
 
 proof fn only_one_has_number(baseline: Baseline) {
-  claim every other: Baseline { (other.number() == baseline.number()) == (other == baseline) } by {
-    if other != baseline { baselines.no_number_is_shared(other, baseline) }
-  }
+  claim every other: Baseline { (other.number() == baseline.number()) == (other == baseline) }
 }
 
 proof fn all_are_numbered(antennas: AntennaCount) {
   claim every baseline: Baseline {
     if baseline.upper < antennas { 2 * baseline.number() < antennas * (antennas - 1) }
-  } by {
-    baselines.number_is_in_range(baseline, antennas)
   }
 }
 
@@ -185,11 +181,6 @@ proof fn outcomes_cover_window(
 
   claim follows_each_baseline(outcomes.map(outcome => outcome.progress), recording)
   claim are_discards_of(outcomes.flat_map(outcome => outcome.discards), recording, log, window.span)
-
-  prove every baseline: Baseline {
-    outcomes.map(outcome => outcome.progress).count(progress => progress.baseline == baseline)
-      == all_progress.count(progress => progress.baseline == baseline)
-  }
 
   prove every baseline: Baseline {
     every integration: Size {

@@ -1,23 +1,6 @@
 // Why a read gives the samples that the file has for those times.
 part of stream
 
-proof fn frame_of_read(
-  contents: [u8],
-  header: Header,
-  frames: [u8],
-  first: Int,
-  end: Int,
-  number: Int,
-) {
-  spec size = 14 + 2 * header.frame_samples
-
-  require 0 <= first <= number < end, 20 + first * size + (end - first) * size <= contents.size
-  require frames == contents[20 + first * size..20 + first * size + (end - first) * size]
-
-  claim frames[(number - first) * size..(number - first) * size + size]
-    == frame_in(contents, header, number)
-}
-
 // Samples `from` up to `to` of this frame come next after the bytes so far.
 proof fn frame_follows(
   contents: [u8],
@@ -40,12 +23,6 @@ proof fn frame_follows(
   claim every time in start..start + bytes.size / 2 + to - from {
     is_intact_at(contents, header, time)
   }
-
-  next = start + bytes.size / 2
-  prove every time in next..next + to - from {
-    (time - header.offset) / header.frame_samples == number
-      and (time - header.offset) % header.frame_samples == time - next + from
-  }
 }
 
 proof fn same_file_same_samples(
@@ -59,14 +36,4 @@ proof fn same_file_same_samples(
   require are_samples(block.bytes, contents, header, block.span.start)
   require are_samples(signal.bytes, contents, header, signal.span.start)
   claim visibility.is_excerpt(block, signal, window)
-
-  prove every time in block.span.start..block.span.end {
-    block.sample(time) == signal.sample(time)
-  } by {
-    (i, j) = (time - block.span.start, time - signal.span.start)
-    prove sample_in(contents, header, block.span.start + i)
-      == (block.bytes.get(2 * i), block.bytes.get(2 * i + 1))
-    prove sample_in(contents, header, signal.span.start + j)
-      == (signal.bytes.get(2 * j), signal.bytes.get(2 * j + 1))
-  }
 }

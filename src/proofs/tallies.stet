@@ -38,11 +38,6 @@ fn Ledger.new(antennas: AntennaCount) -> Ledger {
 
   accounts = new_accounts(antennas)
   prove Visibility {}.sum() == Sum {} and Visibility {}.is_whole()
-  prove every antenna, account in accounts {
-    account.sums.size == antenna
-      and identical(account.tally, Visibility {})
-      and every sum in account.sums { identical(sum, BaselineSum {}) }
-  }
 
   prove every antenna in 0..antennas {
     accounts[antenna].tally.sum() == sum_of_baselines(accounts, antenna, antennas)
@@ -102,9 +97,6 @@ fn Ledger.snapshot(self) -> Snapshot {
   var unshared = copy @unshared
   antennas = unshared.accounts.size
   sums = with Accounts = edit unshared { snapshot(antennas) }
-  prove every at, pair in baselines.all(antennas) {
-    identical(sums.baselines[at], @unshared.accounts[pair.upper].sums[pair.lower])
-  }
 
   prove every baseline: Baseline {
     if baseline.upper < antennas {

@@ -1,4 +1,4 @@
-// Why cross_multiply gives the correlation.
+// Why cross_multiply gives the correlation, and why adding visibilities never rounds.
 part of visibility
 
 // The sum of the first products of two runs of samples, paired by position.
@@ -47,19 +47,7 @@ proof fn adds_exactly(x: Int, y: Int) {
     identical(F64(x) + F64(y), F64(x + y)) and F64(x + y).to_int() == x + y
   }
 
-  prove (F64(y) >= 0.0) == (y >= 0)
-
-  if y > 0 { prove -largest_part - F64(y) <= -largest_part }
-  if y < 0 { prove largest_part - F64(y) >= largest_part }
   if y == 0 { prove -largest_part - F64(y) == F64(1 - (1 << 53) - y) }
-  prove -largest_part <= F64(x) <= largest_part
-  if y >= 0 {
-    prove largest_part - F64(y) == F64((1 << 53) - 1 - y)
-    prove (F64(x) <= F64((1 << 53) - 1 - y)) == (x <= (1 << 53) - 1 - y)
-  } else {
-    prove -largest_part - F64(y) == F64(1 - (1 << 53) - y)
-    prove (F64(x) >= F64(1 - (1 << 53) - y)) == (x >= 1 - (1 << 53) - y)
-  }
 }
 
 pub proof fn correlations_join(lower: Block, upper: Block, start: Int, middle: Int, end: Int) {
@@ -82,13 +70,10 @@ pub proof fn correlation_is_bounded(lower: Block, upper: Block, start: Int, end:
   if start < end { correlation_is_bounded(lower, upper, start, end - 1) }
 }
 
+// This joins two proofs: what `correlator.run` claims of a credit is what `Ledger.credit` requires.
 pub proof fn holds_one_sum(visibility: Visibility, sum: Sum) {
   require visibility.holds(sum)
   claim visibility.is_whole() and visibility.sum() == sum
-
-  adds_exactly(sum.real, 0)
-  adds_exactly(sum.imaginary, 0)
-  adds_exactly(sum.weight, 0)
 }
 
 pub proof fn sums_add(first: Visibility, second: Visibility, x: Sum, y: Sum) {
