@@ -11,7 +11,7 @@
 ## Rules that must always hold
 
 1. Whenever anyone reads the tallies, each antenna's equals the sum of the kept visibilities of the baselines that include it. Nobody sees one antenna credited and the other not.
-2. An integration that's flagged on either antenna adds nothing to any tally or average, and every other integration adds exactly once.
+2. An integration that's flagged on either antenna adds nothing to any tally or average, and every other integration adds exactly once. Nobody sees part of one.
 3. The discard report lists each discarded integration of a baseline once, however many flags it has.
 4. Each pair of antennas has exactly one baseline number, below n(n-1)/2, and the lower antenna comes first.
 5. No stream whose sample offset is larger than one integration is ever correlated.
@@ -22,9 +22,10 @@
 - A baseline only has the integrations in which both of its antennas recorded. One that's partly recorded is kept with a smaller weight. One with no shared samples is neither kept nor reported, even if it's flagged.
 - A flag discards an integration if it covers any sample of that period, whether or not the sample was recorded.
 - A baseline that kept nothing has empty cells for its average, and a weight of 0.
+- A baseline's integrations are added in order of time, so the solver sees the sum of its first few kept ones. Baselines don't keep in step with each other.
 - Discards are in order of integration, and then of baseline.
 - A run needs at least two streams, and they have to be regular files. An antenna that recorded nothing needs a stream with just a header. Frames that are added to a file after the run starts aren't read.
-- A damaged, lost or cut-off frame fails the run, even in a flagged integration, and no results are written.
+- A damaged, lost or cut-off frame fails the run, even in a flagged integration, and no results are written. But a file that has lost whole frames from its end can't be told from a shorter recording.
 - The flag log needs its header line, and may have more columns. A row that ends at or before its start, or names an antenna with no stream, fails the run. One that's past the end of the recording has no effect.
 - Sums are whole numbers, and are never rounded. A run fails if one would reach 2^53, which takes at least 2^38 products. So an integration can have at most 2^37 samples.
 - If `live.json` can't be updated, the run fails. After a failure, Ctrl-C, SIGTERM or SIGHUP, its state is `failed` and it stays in the folder, so remove it to run there again. After a kill or a power loss, it still says `running`.

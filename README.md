@@ -51,16 +51,21 @@ A visibility is the sum of lower antenna × conjugate(upper antenna) over an int
 
 ## What's proved, and what's tested
 
-Proved:
-- Each pair of antennas has exactly one baseline number, below n(n-1)/2, with the lower antenna first.
-- A stream whose sample offset is larger than one integration is never accepted.
-- An integration is kept only if none of the flags that were read touches it on either antenna, and is discarded only if one does.
-- A recording is read a window at a time. A window keeps or discards each integration that falls to it exactly once. Going from one window to the next, and writing the report, are only tested.
+Proved, with where each proof stops:
+- **Baselines.** Each pair of antennas has exactly one baseline number, below n(n-1)/2, with the lower antenna first.
+- **Offsets.** A stream whose sample offset is larger than one integration is never accepted.
+- **Tallies.** A credit adds exactly its visibility to its baseline, changes no other baseline, and leaves each tally equal to the sum of its baselines. It's refused only if a sum would reach 2^53, and then changes nothing. A snapshot has each sum in its right place. This is proved of one credit or snapshot at a time. That the locks keep other cores out meanwhile is only tested.
+- **What's credited.** Even in a run that later fails, each credit is one whole integration that no flag touches on either antenna. It's the exact sum of lower × conjugate(upper) over the moments of that integration at which both files have a sample, so the two samples in a product were taken at the same moment. This assumes that the files don't change during the run, and starts from each stream's header and length, and from the flags, as they were read.
+- **Exactly once.** In a run that succeeds, each integration that both antennas of a baseline recorded is credited once if it has no flag, and is discarded once if it has any. Nothing else is credited or discarded. A discard has its own baseline, and each of its reasons once. The proof stops where a discard is handed over to be written.
+- **Frames.** A sample is only ever read from a frame that has the right checksum, antenna and number.
 
 Only tested:
-- Each tally equals the sum of its baselines whenever it's read. Simulations check that at every step, in many orders of the cores and with a failing disk, and a script checks it on the built program as a solver would.
-- The sums, averages and discards equal those of two plain correlators.
-- Reading the streams and the flag log, and refusing damaged ones.
+- Whenever the sums are read, they balance and are made of whole, unflagged integrations, each counted once, even in a run that fails. Simulations check that at every step, of the sums and of `live.json`, in many orders of the cores and with a failing disk. A script checks it on the built program as a solver would, with flags and late starts.
+- Writing the four files, which includes the averages and the order of the discards. The results equal those of two plain correlators.
+- Opening a stream and working out its length, reading the flag log, and refusing either if it's damaged.
+- That a run on good input succeeds.
 - After a crash or a disk failure, no file of results is partly written.
 
-Checked at run time: every frame's checksum and number, and that no sum has grown too large to be exact.
+Checked at run time: every frame's checksum and number, and that no sum would grow too large to be exact.
+
+The main claims are on `run` in src/correlator.stet, and on `Ledger` in src/proofs/tallies.stet.
