@@ -1,7 +1,10 @@
 // These tests run the real main on a simulated machine.
 import json
+import sim
 import system { FakeDisk }
-import server/scenarios { CommandResult, read_file, run_command, start_command, write_file }
+import server/scenarios {
+  CommandResult, main_host, read_file, run_command, start_command, write_file,
+}
 import ./helpers { record }
 
 // Antenna 0 records 1, antenna 1 records 2i, and antenna 2 starts a sample late and records 3 + 4i.
@@ -27,6 +30,9 @@ fn results(folder: Str) -> List<Text?> {
 fn state(folder: Str) -> Text? {
   copy json.parse(try read_file("{folder}/live.json")).at("state").text()
 }
+
+// More file operations than a run makes on the recording above.
+const max_operations = 80
 
 fn refusal(message: Str) -> CommandResult {
   CommandResult { exit_code: 1, stderr: "correlate: {message}\n" }
@@ -146,5 +152,33 @@ test "whatever fails, each result is whole, and a finished run has them all" wit
     for index, file in results("out") { expect file is none or file == results("expected")[index] }
     if ended.exit_code == 0 { expect state("out") == "finished" }
     if state("out") == "finished" { expect results("out") == results("expected") }
+  })
+}
+
+test "a run whose folder is moved stays with it, and leaves what takes its place alone"
+    with scenarios {
+  with_recording(() => {
+    expect run_command("-i 2 -o expected a b c") == CommandResult {}
+    operation = each(1..=max_operations)
+    (ended, was_moved) = sim.pause_at_file_operation(
+      operation,
+      1m,
+      () => run_command("-i 2 -o out a b c"),
+      _ => {
+        if state("out") != "running" { return false }
+        main_host().run_function(() => io.rename("out", "moved"))
+        for output in Output.all { write_file("out/{output.file}", "another run's") }
+        true
+      },
+    )
+
+    if operation == max_operations { expect was_moved is none }  // So none was left out.
+    if was_moved != true { return }
+    for output in Output.all {
+      expect read_file("out/{output.file}") == "another run's"
+      expect read_file("moved/{output.file}") == read_file("expected/{output.file}")
+    }
+
+    expect ended == CommandResult {}
   })
 }
