@@ -19,6 +19,10 @@ claim never uses Accounts except [tallies.credit, tallies.snapshot]
 // Nothing is credited except by the correlator, whose claims say what it may credit.
 claim never uses tallies.credit except [correlator.run]
 
+// A name may lead to another run's folder by the time of a save, so nothing is written by its path.
+claim never uses files
+  except [files.read, io.Folder.open_or_create, io.Folder.lock, io.Folder.save, io.Folder.save_with]
+
 type Interval = Duration where it > 0s, "must be more than 0s"
 
 // Cross-multiplies every pair of antennas' streams, and writes the averaged visibilities, each
@@ -85,6 +89,9 @@ fn write_results(recording: Recording, log: FlagLog, folder: Path) {
 fn run(options: Options) {
   // A second pass would credit each integration again.
   claim correlator.run.calls.size <= 1
+
+  // So every save goes to the one folder that was reserved.
+  claim io.Folder.open_or_create.calls.size <= 1
 
   recording = stream.open_all(options.streams.map(file => file.path()), options.integration)
   log = read_flags(options.flags, recording.antennas())
