@@ -16,6 +16,7 @@
 4. Each pair of antennas has exactly one baseline number, below n(n-1)/2, and the lower antenna comes first.
 5. No stream whose sample offset is larger than one integration is ever correlated.
 6. Only samples that were taken at the same moment are multiplied, and never ones from a damaged frame.
+7. A run never replaces another run's files.
 
 ## Other rules
 
@@ -28,4 +29,5 @@
 - A damaged, lost or cut-off frame fails the run, even in a flagged integration, and no results are written. But a file that has lost whole frames from its end can't be told from a shorter recording.
 - The flag log needs its header line, and may have more columns. A row that ends at or before its start, or names an antenna with no stream, fails the run. One that's past the end of the recording has no effect.
 - Sums are whole numbers, and are never rounded. A run fails if one would reach 2^53, which takes at least 2^38 products. So an integration can have at most 2^37 samples.
+- A run keeps to the folder that it started in, even if that's renamed or a link to it is changed. It fails if the folder is removed.
 - If `live.json` can't be updated, the run fails. After a failure, Ctrl-C, SIGTERM or SIGHUP, its state is `failed` and it stays in the folder, so remove it to run there again. After a kill or a power loss, it still says `running`.

@@ -1,3 +1,4 @@
+import io
 import json { Json }
 import system { FakeDisk }
 import ./flags { Flag, Reason }
@@ -218,10 +219,13 @@ fn solver_sees_whole_integrations(stages: [List<BaselineSum>]) -> Bool {
 // Each discard takes a while to report, so live.json is updated after the first window. That ends
 // partway through an integration, which some baselines keep and others discard.
 fn publish_stormy(after_discard: fn()) {
-  live.Feed { path: "live.json", antennas: 4, interval: 2s }.during(() => stormy.run(5, _ => {
-    _ = tasks.sleep(1s)
-    after_discard()
-  }))
+  folder = io.Folder.open_to_edit(".")
+  live.Feed { folder, file: "live.json", antennas: 4, interval: 2s }.during(
+    () => stormy.run(5, _ => {
+      _ = tasks.sleep(1s)
+      after_discard()
+    })
+  )
 }
 
 test "the solver sees whole, unflagged integrations while the run goes on" {

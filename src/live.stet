@@ -38,9 +38,11 @@ fn encode(state: State, sums: Snapshot) -> Text {
   })
 }
 
-pub data Feed { path: Path, antennas: AntennaCount, interval: Duration }
+pub data Feed { folder: read io.Folder, file: Str, antennas: AntennaCount, interval: Duration }
 
-fn Feed.publish(self, state: State) { io.save(@path, encode(state, tallies.snapshot(@antennas))) }
+fn Feed.publish(self, state: State) {
+  @folder.save(@file, encode(state, tallies.snapshot(@antennas)))
+}
 
 fn Feed.publish_until_canceled(self) {
   while tasks.sleep(@interval) is :woke {

@@ -4,7 +4,10 @@ import ./visibility { Visibility }
 
 with Fs, Disk, FileInfo, FileControl = FakeDisk.new(), Accounts = new_accounts(3)
 
-fn feed() -> Feed { Feed { path: "live.json", antennas: 3, interval: 1s } }
+fn with_feed<E>(work: fn() fails E) {
+  folder = io.Folder.open_to_edit(".")
+  Feed { folder, file: "live.json", antennas: 3, interval: 1s }.during(work)
+}
 
 fn published() -> Contents? {
   json.try_decode<Contents>(try Fs.files.get("live.json")?.utf8())
@@ -29,7 +32,7 @@ fn credit_slowly() {
 }
 
 test "the solver sees the tallies while the work goes on" {
-  feed().during(() => {
+  with_feed(() => {
     expect published()?.state == State.running
     credit_slowly()
     expect published()?.tallies.map(tally => tally.real) == [10, 5, 5]
@@ -41,19 +44,19 @@ test "the solver sees the tallies while the work goes on" {
 
 test "whatever fails, the solver never sees one antenna credited and the other not" {
   always(solver_sees_a_balance, () => simulate(() => {
-    feed().during(credit_slowly) catch _ {}
+    with_feed(credit_slowly) catch _ {}
   }))
 }
 
 test "the work is canceled if the file can't be kept up to date" {
-  expect feed().during(() => {
+  expect with_feed(() => {
     Fs.free_bytes = 0
     expect tasks.sleep(1h) is :canceled
   }) fails io.Error { reason: :full, .. }
 }
 
 test "the solver is told when the run is canceled" {
-  expect tasks.limit_waits(1m, () => feed().during(() => {
+  expect tasks.limit_waits(1m, () => with_feed(() => {
     credit_slowly()
     if tasks.sleep(1h) is not :woke { fail NoAnswer {} }
   })) fails NoAnswer {}

@@ -20,8 +20,13 @@ claim never uses Accounts except [tallies.credit, tallies.snapshot]
 claim never uses tallies.credit except [correlator.run]
 
 // A name may lead to another run's folder by the time of a save, so nothing is written by its path.
-claim never uses files
-  except [files.read, io.Folder.open_or_create, io.Folder.lock, io.Folder.save, io.Folder.save_with]
+claim never uses files except [
+  files.read,
+  io.Folder.open_or_create,
+  io.Folder.lock,
+  io.Folder.save,
+  io.Folder.save_with,
+]
 
 type Interval = Duration where it > 0s, "must be more than 0s"
 
@@ -50,8 +55,6 @@ table Output   | file: Str {
   live         | "live.json"
 }
 
-fn Output.path(self, folder: Path) -> Path { "{folder}/{@file}" }
-
 fn read_flags(file: cli.File?, antennas: AntennaCount) -> FlagLog {
   path = file?.path() else return FlagLog.of([])
   text = io.read_text(path)
@@ -60,19 +63,18 @@ fn read_flags(file: cli.File?, antennas: AntennaCount) -> FlagLog {
 
 // A run replaces nothing, so a folder never mixes two runs' results, and no input is overwritten.
 // The lock turns a second run away before it can get in the way of this one's saves.
-fn reserve_folder(folder: Path) -> io.Lock {
-  io.make_folders(folder)
-  lock = io.lock("{folder}/", wait: 0s)
+fn reserve(folder: io.Folder) -> io.Lock {
+  lock = folder.lock(wait: 0s)
   for output in Output.all {
-    if io.exists(output.path(folder)) { fail io.error(output.path(folder), :exists) }
+    if folder.exists(output.file) { fail folder.error(output.file, :exists) }
   }
 
   lock
 }
 
-fn write_results(recording: Recording, log: FlagLog, folder: Path) {
+fn write_results(recording: Recording, log: FlagLog, folder: io.Folder) {
   // There may be too many discards to hold in memory, so they're written as they come.
-  io.save_with(Output.discards.path(folder), add => {
+  folder.save_with(Output.discards.file, add => {
     add(reports.discards_header)
     correlator.run(
       recording,
@@ -82,8 +84,8 @@ fn write_results(recording: Recording, log: FlagLog, folder: Path) {
   })
 
   sums = tallies.snapshot(recording.antennas())
-  io.save(Output.visibilities.path(folder), reports.visibilities(sums))
-  io.save(Output.tallies.path(folder), reports.antenna_tallies(sums))
+  folder.save(Output.visibilities.file, reports.visibilities(sums))
+  folder.save(Output.tallies.file, reports.antenna_tallies(sums))
 }
 
 fn run(options: Options) {
@@ -95,10 +97,11 @@ fn run(options: Options) {
 
   recording = stream.open_all(options.streams.map(file => file.path()), options.integration)
   log = read_flags(options.flags, recording.antennas())
-  folder = options.out.path()
-  _lock = reserve_folder(folder)
+  folder = io.Folder.open_or_create(options.out.path())
+  _lock = reserve(folder)
   feed = live.Feed {
-    path: Output.live.path(folder),
+    folder,
+    file: Output.live.file,
     antennas: recording.antennas(),
     interval: options.interval,
   }

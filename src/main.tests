@@ -129,8 +129,8 @@ test "the solver's file ends with the final sums" with scenarios {
 
 test "a folder that's in use is refused, even before it has any file"
     with Fs, Disk, FileInfo, FileControl = FakeDisk.new() {
-  _lock = reserve_folder("out")
-  expect reserve_folder("out") fails io.Error { reason: :busy, .. }
+  _lock = reserve(io.Folder.open_or_create("out"))
+  expect reserve(io.Folder.open_or_create("out")) fails io.Error { reason: :busy, .. }
 }
 
 test "of two runs that start in one folder, only one goes ahead" with scenarios {
