@@ -108,6 +108,16 @@ test "a wrong command line exits with 2" with scenarios {
   })
 }
 
+test "an option that's given twice is refused, so no flag log is ignored" with scenarios {
+  with_recording(() => {
+    write_file("more_flags", "antenna,start,end,reason\n0,0,1,pointing\n")
+    again = each("-f more_flags", "--flags more_flags", "-i 3", "-o other", "--every 2s")
+    ended = run_command("-i 2 -f flags -o out --every 1s {again} a b")
+    expect ended.exit_code == 2
+    expect ended.stderr.contains("was given twice")
+  })
+}
+
 test "an earlier run's results are never replaced" with scenarios {
   with_recording(() => {
     expect run_command("-i 2 -o out a b") == CommandResult {}
