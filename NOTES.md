@@ -27,6 +27,7 @@
 - Discards are in order of integration, and then of baseline.
 - A run needs at least two streams, and they have to be regular files. An antenna that recorded nothing needs a stream with just a header. Frames that are added to a file after the run starts aren't read.
 - A damaged, lost or cut-off frame fails the run, even in a flagged integration, and no results are written. But a file that has lost whole frames from its end can't be told from a shorter recording.
+- No option can be given twice, so several flag logs have to be joined into one.
 - The flag log needs its header line, and may have more columns. A row that ends at or before its start, or names an antenna with no stream, fails the run. One that's past the end of the recording has no effect.
 - Sums are whole numbers, and are never rounded. A run fails if one would reach 2^53, which takes at least 2^38 products. So an integration can have at most 2^37 samples.
 - A run keeps to the folder that it started in, even if that's renamed or a link to it is changed. It fails if the folder is removed.

@@ -112,7 +112,8 @@ fn run(options: Options) {
 }
 
 fn main() -> u8 {
-  options = cli.read<Options>("correlate") catch e { return cli.report(e) }
+  // Otherwise a second --flags would silently take the place of the first.
+  options = cli.read<Options>("correlate", reject_repeats: true) catch e { return cli.report(e) }
 
   // A signal cancels the run, so that the solver is told and doesn't wait for more.
   (exit_code, received) = sockets.until_signal([:int, :term, :hup], 5s, () => {
