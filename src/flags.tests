@@ -36,6 +36,11 @@ test "a stray quote or a lost line break can't hide the next flag" {
   }
 }
 
+test "ditto marks in two rows' notes can't hide the second flag" {
+  rows = [`0,1,2,pointing,windy`, `0,5,6,pointing,"`, `1,8,9,pointing,"`]
+  expect parse("antenna,start,end,reason,note\n" + rows.join("\n"), 2) fails _
+}
+
 test "a log may have no flags, spaces, CR LF and more columns" {
   expect parse(header, 2).flags.is_empty()
   expect parse("note,antenna,start,end,reason\r\nwind, 1, 2, 3, pointing\r\n", 2).flags
