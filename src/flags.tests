@@ -41,6 +41,48 @@ test "ditto marks in two rows' notes can't hide the second flag" {
   expect parse("antenna,start,end,reason,note\n" + rows.join("\n"), 2) fails _
 }
 
+// What an observer may put in a column of notes.
+table Note    | cell: Str                       | is_valid_csv: Bool {
+  plain       | "windy"                         | true
+  with_commas | `"wind, rain, hail, snow, fog"` | true
+  two_lines   | "\"windy,\nthen calm\""         | true
+  ditto       | `"`                             | false
+  unclosed    | `"windy`                        | false
+  arcseconds  | `off by 30"`                    | false
+}
+
+type Column = Int where 0 <= it <= 4
+
+fn with_note(take cells: List<Text>, column: Column, note: Note) -> Text {
+  cells.insert(column, note.cell)
+  cells.join(",")
+}
+
+test "whatever the notes say, a log is read in full or refused" (
+  heading: Note,
+  rows: [(Flag, Note); 3],
+  column: Column,
+  has_cr: Bool,
+) {
+  var lines: List<Text> = [with_note(columns, column, heading)]
+  for (flag, note) in rows {
+    cells: List<Text> = [
+      "{flag.antenna}",
+      "{flag.span.start}",
+      "{flag.span.end}",
+      "{flag.reason.name}",
+    ]
+    lines.push(with_note(cells, column, note))
+  }
+
+  log = parse(lines.join(if has_cr { "\r\n" } else { "\n" }), baselines.max_antennas) catch _ {
+    expect not heading.is_valid_csv or rows.any(((_, note)) => not note.is_valid_csv)
+    return
+  }
+
+  expect log.flags == rows.map(((flag, _)) => flag)
+}
+
 test "a log may have no flags, spaces, CR LF and more columns" {
   expect parse(header, 2).flags.is_empty()
   expect parse("note,antenna,start,end,reason\r\nwind, 1, 2, 3, pointing\r\n", 2).flags
