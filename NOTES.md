@@ -29,6 +29,7 @@
 - A damaged, lost or cut-off frame fails the run, even in a flagged integration, and no results are written. But a file that has lost whole frames from its end can't be told from a shorter recording.
 - No option can be given twice, so several flag logs have to be joined into one.
 - The flag log needs its header line, and may have more columns. A row that ends at or before its start, or names an antenna with no stream, fails the run. One that's past the end of the recording has no effect.
+- A quoted cell in the flag log that has a line break and three or more commas fails the run, since two stray quotes may be hiding a flag there.
 - Sums are whole numbers, and are never rounded. A run fails if one would reach 2^53, which takes at least 2^38 products. So an integration can have at most 2^37 samples.
 - A run keeps to the folder that it started in, even if that's renamed or a link to it is changed. It fails if the folder is removed.
 - If `live.json` can't be updated, the run fails. After a failure, Ctrl-C, SIGTERM or SIGHUP, its state is `failed` and it stays in the folder, so remove it to run there again. After a kill or a power loss, it still says `running`.

@@ -82,7 +82,11 @@ Row is csv.Csv
 
 const columns: List<Text> = ["antenna", "start", "end", "reason"]
 
-pub type BadLog = missing_header | no_stream(line: Int, antenna: Antenna) | empty_span(line: Int)
+pub type BadLog =
+  | missing_header
+  | no_stream(line: Int, antenna: Antenna)
+  | empty_span(line: Int)
+  | hidden_row(line: Int)
 
 BadLog is Shown {
   fn text(self) -> LogLine {
@@ -90,8 +94,15 @@ BadLog is Shown {
       :missing_header => "the first line has to be antenna,start,end,reason"
       :no_stream(line, antenna) => "line {line}: there's no stream for antenna {antenna}"
       :empty_span(line) => "line {line}: the end has to come after the start"
+      :hidden_row(line) => "line {line}: a quote runs on to a later line, and may be hiding a flag"
     }
   }
+}
+
+// Two stray quotes, such as ditto marks, turn the rows between them into one valid cell. It then
+// has a line break, and at least the commas of one flag.
+fn may_hide_row(cell: Str) -> Bool {
+  (cell.has('\n') or cell.has('\r')) and cell.count(",") >= columns.size - 1
 }
 
 // Reads a log in CSV. A row that could flag nothing is refused, since it's likely to be a typing
@@ -99,8 +110,10 @@ BadLog is Shown {
 pub fn parse(text: Str, antennas: AntennaCount) -> FlagLog {
   var reader = csv.named_reader(text, ','), flags = List<Flag>()
   if not columns.all(column => reader.names.has(column)) { fail BadLog.missing_header }
+  if reader.names.any(name => may_hide_row(name)) { fail BadLog.hidden_row(reader.line) }
 
   while reader.next() {
+    if reader.row.any(cell => may_hide_row(cell)) { fail BadLog.hidden_row(reader.line) }
     row = reader.decode<Row>(csv.RecordOptions { trim_cells: true })
     if row.antenna >= antennas { fail BadLog.no_stream(reader.line, row.antenna) }
     span = spans.between(row.start, row.end) else fail BadLog.empty_span(reader.line)

@@ -38,7 +38,7 @@ test "a stray quote or a lost line break can't hide the next flag" {
 
 test "ditto marks in two rows' notes can't hide the second flag" {
   rows = [`0,1,2,pointing,windy`, `0,5,6,pointing,"`, `1,8,9,pointing,"`]
-  expect parse("antenna,start,end,reason,note\n" + rows.join("\n"), 2) fails _
+  expect parse("antenna,start,end,reason,note\n" + rows.join("\n"), 2) fails BadLog.hidden_row(3)
 }
 
 // What an observer may put in a column of notes.
