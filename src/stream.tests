@@ -73,6 +73,22 @@ test "a file that shrinks during the run is refused" {
   expect stream.read(Span { start: 0, end: 6 }) fails io.Error { reason: :changed, .. }
 }
 
+// Writes over the file in place a little later, as `cp` does.
+fn overwrite(contents: [u8]) {
+  Fs.time += 1_000_000_000
+  file = io.open_to_write("a")
+  file.resize(0)
+  file.write_at(0, contents)
+}
+
+test "a file that another night's is copied over during the run is refused" {
+  Fs.files["a"] = record(0, 0, 2, parts)
+  stream = open("a", 4)
+  expect stream.read(Span { start: 0, end: 2 })?.bytes == [0, 1, 2, 3]
+  overwrite(record(0, 0, 2, parts.reversed()))
+  expect stream.read(Span { start: 2, end: 4 }) fails io.Error { reason: :changed, .. }
+}
+
 test "each antenna needs exactly one stream, in any order" {
   for antenna in 0..3 { Fs.files["s{antenna}"] = record(antenna, 0, 2, parts) }
   expect open_all(["s2", "s0", "s1"], 4).streams.map(stream => stream.header.antenna) == [0, 1, 2]
