@@ -89,6 +89,45 @@ test "a file that another night's is copied over during the run is refused" {
   expect stream.read(Span { start: 2, end: 4 }) fails io.Error { reason: :changed, .. }
 }
 
+type Frames = Int where 1 <= it <= 9
+type Part = Int where 0 <= it < 12
+
+// What may happen to a file of three frames while it's being read.
+type Change =
+  | grows(by: Frames)
+  | renamed_over(frames: Frames)
+  | copied_over(frames: Frames)
+  | corrected(at: Part)
+
+fn Change.apply(self) {
+  match self {
+    :grows(by) => overwrite(record(0, 0, 2, parts + List.filled(4 * by, 99)))
+    :renamed_over(frames) => io.save("a", record(0, 0, 2, List.filled(4 * frames, 99)))
+    :copied_over(frames) => overwrite(record(0, 0, 2, List.filled(4 * frames, 99)))
+    :corrected(at) =>
+      overwrite(record(0, 0, 2, parts.map(part => if part == at { 99 } else { part })))
+  }
+}
+
+test "whatever happens to a file, a read gives what it held at the start, or fails" (
+  change: Change,
+) {
+  Fs.files["a"] = record(0, 0, 2, parts)
+  stream = open("a", 4)
+  change.apply()
+  start = each(0..6)
+  block = stream.read(Span {
+    start,
+    end: start + each(1, 100),
+  }) catch io.Error { reason: :changed, .. } {
+    expect change is :copied_over(_) | :corrected(_)
+    return
+  }
+
+  expect block is some(found)
+    and found.bytes == parts[2 * start..2 * found.span.end].map(part => u8(part))
+}
+
 test "each antenna needs exactly one stream, in any order" {
   for antenna in 0..3 { Fs.files["s{antenna}"] = record(antenna, 0, 2, parts) }
   expect open_all(["s2", "s0", "s1"], 4).streams.map(stream => stream.header.antenna) == [0, 1, 2]
