@@ -26,6 +26,7 @@
 - A baseline's integrations are added in order of time, so the solver sees the sum of its first few kept ones. Baselines don't keep in step with each other.
 - Discards are in order of integration, and then of baseline.
 - A run needs at least two streams, and they have to be regular files. An antenna that recorded nothing needs a stream with just a header. Frames that are added to a file after the run starts aren't read.
+- A stream that's written over while the run still reads it fails the run, and so does one that's only `touch`ed. Renaming, removing or replacing it by a rename has no effect.
 - A damaged, lost or cut-off frame fails the run, even in a flagged integration, and no results are written. But a file that has lost whole frames from its end can't be told from a shorter recording.
 - No option can be given twice, so several flag logs have to be joined into one.
 - The flag log needs its header line, and may have more columns. A row that ends at or before its start, or names an antenna with no stream, fails the run. One that's past the end of the recording has no effect.

@@ -5,10 +5,10 @@ import ./baselines { Antenna }
 import ./visibility { IntegrationSize, sample_bytes }
 
 pub const header_bytes = 20
+pub const checksum_bytes = 4
 
 const magic = "BCA1"
 const frame_prefix_bytes = 10
-const checksum_bytes = 4
 
 pub type FrameSamples = Int where 1 <= it <= 0xffff
 

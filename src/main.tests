@@ -32,7 +32,7 @@ fn state(folder: Str) -> Text? {
 }
 
 // More file operations than a run makes on the recording above.
-const max_operations = 80
+const max_operations = 100
 
 fn refusal(message: Str) -> CommandResult {
   CommandResult { exit_code: 1, stderr: "correlate: {message}\n" }

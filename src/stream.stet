@@ -3,13 +3,15 @@ part proofs/stream
 
 import io
 import ./baselines { Antenna, AntennaCount }
-import ./framing { Header, Problem, header_bytes }
+import ./framing { Header, Problem, checksum_bytes, header_bytes }
 import ./spans { Span }
 import ./visibility { Block, IntegrationSize, sample_bytes }
 
 // An open stream. It keeps no position, so any core can read any part of it.
 pub type Stream {
   file: io.File,
+  opened: io.Stat,
+  last_checksum: List<u8>,  // what the file ended with when it was opened
   pub readonly header: Header,
   pub readonly span: Span?,  // when its samples were taken, or none if it has no frames
 }
@@ -38,7 +40,21 @@ fn open(path: Path, integration: IntegrationSize) -> Stream {
   if body_bytes % header.frame_bytes() != 0 { fail bad(file, :cut_short) }
 
   samples = body_bytes / header.frame_bytes() * header.frame_samples
-  Stream { file, header, span: spans.between(header.offset, header.offset + samples) }
+  span = spans.between(header.offset, header.offset + samples)
+  last_checksum = checksum_before(file, stat.size) else fail file.error(:changed)
+  Stream { file, opened: stat, last_checksum, header, span }
+}
+
+fn checksum_before(file: io.File, end: Int) -> List<u8>? {
+  file.read_exact(end - checksum_bytes, checksum_bytes)
+}
+
+// Another recording's frames would pass for this one's. A recorder may go on adding frames, though,
+// so a file that has grown only needs to have the frame that was its last.
+fn Stream.was_overwritten(self) -> Bool {
+  now = @file.stat()
+  (now.size <= @opened.size and now.modified != @opened.modified)
+    or checksum_before(@file, @opened.size) != @last_checksum
 }
 
 // A frame of a file with these contents, or nothing if the file doesn't have all of it.
@@ -104,6 +120,7 @@ pub fn Stream.read(self, window: Span) -> Block? {
     header_bytes + first_frame * frame_bytes,
     (end_frame - first_frame) * frame_bytes,
   ) else fail @file.error(:changed)
+  if @was_overwritten() { fail @file.error(:changed) }
 
   var bytes = List<u8>()
   bytes.reserve(sample_bytes * span.size())
