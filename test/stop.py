@@ -1,5 +1,6 @@
 #!/usr/bin/env python3
 """Signals the built program while it's busy, which has to tell the solver and leave nothing else."""
+import itertools
 import json
 import os
 import pathlib
@@ -15,28 +16,33 @@ from recording import write_stream
 FRAME_SAMPLES = 65535
 
 
-def check(name, antennas, size, sent):
-    paths = [f"{name}{antenna}.bca" for antenna in range(antennas)]
-    for antenna, path in enumerate(paths):
-        write_stream(path, antenna, 0, FRAME_SAMPLES, [b"\x01\x01" * FRAME_SAMPLES] * 4)
+def has_credit(live):
+    return live.exists() and json.loads(live.read_text())["tallies"][0]["weight"] > 0
 
-    with subprocess.Popen([os.environ["PROGRAM"], "-i", str(size), "-o", name, *paths]) as process:
-        live = pathlib.Path(name, "live.json")
-        while process.poll() is None and not (live.exists() and has_credit(live)):
+
+def check(paths, size, sent):
+    folder = f"{len(paths)}-{size}"
+    live = pathlib.Path(folder, "live.json")
+    command = [os.environ["PROGRAM"], "-i", str(size), "--every", "200ms", "-o", folder, *paths]
+
+    # Whatever started this script may have left the signal ignored.
+    signal.signal(sent, signal.SIG_DFL)
+    with subprocess.Popen(command) as process:
+        while process.poll() is None and not has_credit(live):
             time.sleep(0.1)
         process.send_signal(sent)
-    for path in paths:
-        os.remove(path)
 
-    assert process.returncode == -sent, name
-    assert json.loads(live.read_text())["state"] == "failed", name
-    assert os.listdir(name) == ["live.json"], name
+    assert process.returncode == -sent, folder
+    assert json.loads(live.read_text())["state"] == "failed", folder
+    assert os.listdir(folder) == ["live.json"], folder
 
 
-def has_credit(live):
-    return json.loads(live.read_text())["tallies"][0]["weight"] > 0
+paths = [f"{antenna}.bca" for antenna in range(512)]
+for antenna, path in enumerate(paths):
+    write_stream(path, antenna, 0, FRAME_SAMPLES, [b"\x01\x01" * FRAME_SAMPLES] * 4)
 
-
-# On one core, a single window of this array takes far longer than the 5 s that a signal allows.
+# On one core, one window of the widest array can take far longer than the 5 s that a signal allows.
 os.environ["STET_CORES"] = "1"
-check("wide", antennas=512, size=100_000, sent=signal.SIGTERM)
+signals = itertools.cycle([signal.SIGINT, signal.SIGTERM, signal.SIGHUP])
+for antennas, size in [(32, 1), (512, 1), (512, 1000), (512, 100_000), (512, 1 << 37)]:
+    check(paths[:antennas], size, next(signals))
