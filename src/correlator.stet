@@ -240,6 +240,9 @@ fn settle(progress: Progress, window: Window, size: IntegrationSize, log: FlagLo
     }
   }
 
+  // A wide array's window takes longer than a signal allows.
+  if not tasks.yield_now() { fail Interrupted {} }
+
   outcome = integrate.advance(progress, window, size, log)
   for at, kept in outcome.kept {
     invariant has_kept(progress.baseline, outcome.kept[..at])

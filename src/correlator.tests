@@ -194,6 +194,14 @@ test "a damaged frame fails the run, and leaves the sums sound" {
   expect is_sound(stormy.stages())
 }
 
+test "a sum that's too large is the failure, though it interrupts the other baselines" {
+  stormy.write_streams()
+  tallies.credit(Baseline { lower: 2, upper: 3 }, Visibility { weight: 9_007_199_254_740_991.0 })
+  simulate(only: [], () => {
+    expect stormy.run(20, _ => {}) fails tallies.TooLarge { .. }
+  })
+}
+
 // The part of live.json that tells the solver what each baseline has.
 data Published { baselines: List<PublishedSum> }
 data PublishedSum { real: Int, imaginary: Int, weight: Int }
