@@ -152,6 +152,17 @@ test "the size of a window changes nothing" {
   expect (tallies.snapshot(4), discards) == stormy.expected()
 }
 
+test "the time before a late start takes no work" {
+  size = visibility.max_integration
+  for antenna, offset in [0, size - 1, size - 1, size] {
+    Fs.files["s{antenna}"] = record(antenna, u64(offset), 2, [1, 0, 1, 0])
+  }
+
+  run(stream.open_all(["s0", "s1", "s2", "s3"], size), FlagLog.of([]), 4, _ => {})
+  expect tallies.snapshot(4).baselines.map(sum => (sum.integrations, sum.total.real))
+    == [(0, 0.0), (0, 0.0), (2, 2.0), (0, 0.0), (1, 1.0), (1, 1.0)]
+}
+
 // Whether the tallies balance, and are made of whole, unflagged integrations, each counted once.
 fn is_sound(stages: [List<BaselineSum>]) -> Bool {
   sums = tallies.snapshot(4)
