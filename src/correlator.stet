@@ -61,6 +61,11 @@ pub fn run<E>(
     }
   }
 
+  // No time goes on a window in which nothing was recorded.
+  claim before read_window(_, span) {
+    any stream in recording.streams { stream.span is some(taken) and taken.overlaps(span) }
+  }
+
   end = last_end(recording)
   var all_progress = starting_progress(recording)
   max_integrations = max_window_outcomes.ceil_div(max(all_progress.size, 1))
