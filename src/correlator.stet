@@ -30,6 +30,7 @@ pub fn run<E>(
   max_samples: Size = max_window_samples,
   report: fn(Discard) fails E,
 ) {
+  require max_samples > 0
   claim never uses tallies.credit except [keep]
 
   // Even in a run that goes on to fail, nothing that's flagged is ever credited.
@@ -66,12 +67,11 @@ pub fn run<E>(
     any stream in recording.streams { stream.span is some(taken) and taken.overlaps(span) }
   }
 
-  end = last_end(recording)
-  var all_progress = starting_progress(recording)
+  var all_progress = starting_progress(recording), start: Size = 0
   max_integrations = max_window_outcomes.ceil_div(max(all_progress.size, 1))
   step = min(max_samples, max_integrations * recording.integration)
 
-  for start in 0..end by step {
+  while next_sample(recording, start) is some(first) {
     invariant follows_each_baseline(all_progress, recording)
     invariant has_settled_up_to(start, recording, log)
     invariant every progress in all_progress {
@@ -84,10 +84,12 @@ pub fn run<E>(
 
     if not tasks.yield_now() { fail Interrupted {} }
 
-    window = read_window(recording, Span { start, end: start + step })
+    // The window takes in the time before its first sample, which may be a whole integration.
+    window = read_window(recording, Span { start, end: first + step })
     outcomes = settle_all(all_progress, window, recording, log)
     all_progress = outcomes.map(outcome => outcome.progress)
     discard_in_order(outcomes.flat_map(outcome => outcome.discards), report)
+    start = window.span.end
   }
 }
 
@@ -130,12 +132,22 @@ spec fn has_samples(recording: Recording, baseline: Baseline, integration: Int) 
     and integrate.is_recorded(shared, integration, recording.integration)
 }
 
-fn last_end(recording: Recording) -> Size {
-  claim every stream in recording.streams {
-    if stream.span is some(span) { span.end <= result }
+// The first moment from `start` on at which some antenna took a sample.
+fn next_sample(recording: Recording, start: Size) -> Size? {
+  claim match result {
+    some(first) => first >= start
+      and any stream in recording.streams { stream.span is some(span) and span.has(first) }
+    none => every stream in recording.streams {
+      if stream.span is some(span) { span.end <= start }
+    }
   }
 
-  recording.streams.filter_map(stream => stream.span?.end).max() else 0
+  recording.streams
+    .filter_map(stream => {
+      span = try stream.span
+      if span.end > start { max(span.start, start) } else { none }
+    })
+    .min()
 }
 
 // Leaves out a baseline whose antennas never recorded at the same time.
