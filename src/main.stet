@@ -56,6 +56,10 @@ table Output   | file: Str {
 }
 
 fn read_flags(file: cli.File?, antennas: AntennaCount) -> FlagLog {
+  claim if succeeds and file is not none {
+    any flags.parse(_, _) returned parsed { parsed.flags == result.flags }
+  }
+
   path = file?.path() else return FlagLog.of([])
   text = io.read_text(path)
   flags.parse(text, antennas) catch e { fail error.other("{path}: {system.unquoted_line("{e}")}") }
@@ -91,6 +95,13 @@ fn write_results(recording: Recording, log: FlagLog, folder: io.Folder) {
 fn run(options: Options) {
   // A second pass would credit each integration again.
   claim correlator.run.calls.size <= 1
+
+  // The correlator's claims are about what it's given, so that has to be what the user asked for.
+  claim before correlator.run(recording, log, _, _) {
+    recording.integration == options.integration
+      and (options.flags is none
+        or any flags.parse(_, _) returned parsed { parsed.flags == log.flags })
+  }
 
   // So every save goes to the one folder that was reserved.
   claim io.Folder.open_or_create.calls.size <= 1

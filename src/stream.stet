@@ -195,6 +195,8 @@ pub fn Recording.antennas(self) -> AntennaCount { @streams.size }
 
 // Opens one stream for each antenna. The paths may be in any order.
 pub fn open_all(paths: [Path], integration: IntegrationSize) -> Recording {
+  claim if succeeds { result.integration == integration }
+
   var streams = List<Stream>()
   for path in paths { streams.push(open(path, integration)) }
 
