@@ -58,14 +58,17 @@ Proved, with where each proof stops:
 - **What's credited.** Even in a run that later fails, each credit is one whole integration that no flag touches on either antenna. It's the exact sum of lower × conjugate(upper) over the moments of that integration at which both files have a sample, so the two samples in a product were taken at the same moment. This assumes that the files don't change during the run, and starts from each stream's header and length, and from the flags, as they were read.
 - **Exactly once.** In a run that succeeds, each integration that both antennas of a baseline recorded is credited once if it has no flag, and is discarded once if it has any. Nothing else is credited or discarded. A discard has its own baseline, and each of its reasons once. The proof stops where a discard is handed over to be written.
 - **Frames.** A sample is only ever read from a frame that has the right checksum, antenna and number.
+- **One folder.** A run opens its output folder once, and writes nowhere else.
 
 Only tested:
 - Whenever the sums are read, they balance and are made of whole, unflagged integrations, each counted once, even in a run that fails. Simulations check that at every step, of the sums and of `live.json`, in many orders of the cores and with a failing disk. A script checks it on the built program as a solver would, with flags and late starts.
 - Writing the four files, which includes the averages and the order of the discards. The results equal those of two plain correlators.
 - Opening a stream and working out its length, reading the flag log, and refusing either if it's damaged.
-- That a run on good input succeeds.
+- Refusing a stream that's written over during the run.
+- That a run on good input succeeds, and that a signal stops it and tells the solver.
+- That a run keeps out of a folder that's in use or has results.
 - After a crash or a disk failure, no file of results is partly written.
 
-Checked at run time: every frame's checksum and number, and that no sum would grow too large to be exact.
+Checked at run time: every frame's checksum and number, that no sum would grow too large to be exact, and that no stream looks written over. That goes by the checksum of the frame that was its last, and by its time of change unless it has grown.
 
 The main claims are on `run` in src/correlator.stet, and on `Ledger` in src/proofs/tallies.stet.
