@@ -28,7 +28,7 @@ All times count samples on the array's clock, from 0. With `--integration N`, in
 | Frame | antenna (u16), frame number from 0 (u64), the samples, CRC-32 |
 | Sample | real part (i8), imaginary part (i8) |
 
-The sample offset is when the stream's first sample was taken, and can be at most one integration.
+The sample offset is when the stream's first sample was taken, and can be at most one integration. A stream has no end mark, so one that lost whole frames from its end passes for a shorter recording, and only the smaller weights show it.
 
 **A flag log,** if there is one, in CSV. The reason is `pointing` or `interference`.
 
