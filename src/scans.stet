@@ -1,0 +1,89 @@
+// The scan list: when the array looked at each source.
+import csv
+import ./spans { Span }
+import ./visibility { IntegrationSize }
+
+pub data Scan { source: Text, span: Span }
+
+// The scans of a night. A scan's number is its index.
+pub type Schedule { pub readonly scans: List<Scan> }
+  claim are_in_order(@scans)
+
+// Whether each scan ends before any later one starts, so that none overlap.
+spec fn are_in_order(scans: [Scan]) -> Bool {
+  every later in 0..scans.size {
+    every earlier in 0..later { scans[earlier].span.end <= scans[later].span.start }
+  }
+}
+
+// The first integration that lies wholly in the scan, and the one after the last.
+fn Scan.integrations(self, size: IntegrationSize) -> (Size, Size) {
+  (@span.start.ceil_div(size), @span.end / size)
+}
+
+data Row { source: Text, start: Size, end: Size }
+
+Row is csv.Csv
+
+const columns: List<Text> = ["source", "start", "end"]
+
+pub type BadList =
+  | missing_header
+  | no_scans
+  | line_break(line: Int)
+  | empty_source(line: Int)
+  | too_short(line: Int)
+  | overlap(line: Int, other: Int)
+
+BadList is Shown {
+  fn text(self) -> LogLine {
+    match self {
+      :missing_header => "the first line has to be source,start,end"
+      :no_scans => "there are no scans"
+      :line_break(line) => "line {line}: a cell has a line break"
+      :empty_source(line) => "line {line}: the source is empty"
+      :too_short(line) => "line {line}: the scan holds no whole integration"
+      :overlap(line, other) => "line {line}: the scan overlaps the one on line {other}"
+    }
+  }
+}
+
+// Two stray quotes would turn the scans between them into one such cell.
+fn has_line_break(cells: [Text]) -> Bool { cells.any(cell => cell.has('\n') or cell.has('\r')) }
+
+// Returns each scan with its line, in the order of the file.
+fn read_rows(text: Str, size: IntegrationSize) -> List<(Scan, Int)> {
+  var reader = csv.named_reader(text, ','), rows = List<(Scan, Int)>()
+  if not columns.all(column => reader.names.has(column)) { fail BadList.missing_header }
+  if has_line_break(reader.names) { fail BadList.line_break(reader.line) }
+
+  while reader.next() {
+    if has_line_break(reader.row) { fail BadList.line_break(reader.line) }
+    row = reader.decode<Row>(csv.RecordOptions { trim_cells: true })
+    if row.source.is_blank() { fail BadList.empty_source(reader.line) }
+    span = spans.between(row.start, row.end) else fail BadList.too_short(reader.line)
+    scan = Scan { source: row.source, span }
+    (first, end) = scan.integrations(size)
+    if first >= end { fail BadList.too_short(reader.line) }
+    rows.push((scan, reader.line))
+  }
+
+  rows
+}
+
+// Reads a list in CSV, whose rows may come in any order.
+pub fn parse(text: Str, size: IntegrationSize) -> Schedule {
+  var rows = read_rows(text, size), scans = List<Scan>()
+  if rows.is_empty() { fail BadList.no_scans }
+
+  rows.sort_by_int(((scan, _)) => scan.span.start)
+  for at, (scan, line) in rows {
+    if scans.last() is some(last) and scan.span.start < last.span.end {
+      fail BadList.overlap(line, rows[at - 1].1)
+    }
+
+    scans.push(scan)
+  }
+
+  Schedule { scans }
+}
