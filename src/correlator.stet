@@ -4,8 +4,10 @@ part proofs/correlator
 import cores
 import tasks
 import ./baselines { AntennaCount, Baseline }
-import ./flags { Cause, FlagLog }
-import ./integrate { Discard, Kept, Outcome, Progress, Signals, Window, is_flagged, lists_causes }
+import ./flags { Cause }
+import ./integrate {
+  Discard, Kept, Outcome, Progress, Selection, Signals, Window, has_its_reasons, is_excluded,
+}
 import ./spans { Span }
 import ./stream { Recording }
 import ./tallies
@@ -26,15 +28,17 @@ pub Interrupted is Shown {
 // integration and then of baseline.
 pub fn run<E>(
   recording: Recording,
-  log: FlagLog,
+  selection: Selection,
   max_samples: Size = max_window_samples,
   report: fn(Discard) fails E,
 ) {
   require max_samples > 0
   claim never uses tallies.credit except [keep]
 
-  // Even in a run that goes on to fail, nothing that's flagged is ever credited.
-  claim before keep(baseline, integration, _) { should_keep(recording, log, baseline, integration) }
+  // Even in a run that goes on to fail, nothing that's flagged or off scan is ever credited.
+  claim before keep(baseline, integration, _) {
+    should_keep(recording, selection, baseline, integration)
+  }
 
   // Each credit is one whole integration of what the baseline's two files hold.
   claim before keep(baseline, integration, visibility) {
@@ -46,18 +50,19 @@ pub fn run<E>(
   }
 
   // Each discard has all of its reasons, once each.
-  claim before discard(baseline, integration, causes, _) {
-    lists_causes(causes, log, baseline, integration, recording.integration)
+  claim before discard(baseline, integration, causes, is_off_scan, _) {
+    integrate.lists_causes(causes, selection.log, baseline, integration, recording.integration)
+      and is_off_scan == integrate.is_in_no_scan(selection, integration, recording.integration)
   }
 
-  // A run that succeeds has kept or discarded each integration exactly once, as the flags say.
+  // A run that succeeds has kept or discarded each integration exactly once, as it should.
   claim if succeeds {
     every baseline: Baseline {
       every integration: Size {
         keep(baseline, integration).calls.size
-            == Int(should_keep(recording, log, baseline, integration))
+            == Int(should_keep(recording, selection, baseline, integration))
           and discard(baseline, integration).calls.size
-            == Int(should_discard(recording, log, baseline, integration))
+            == Int(should_discard(recording, selection, baseline, integration))
       }
     }
   }
@@ -73,11 +78,11 @@ pub fn run<E>(
 
   while next_sample(recording, start) is some(first) {
     invariant follows_each_baseline(all_progress, recording)
-    invariant has_settled_up_to(start, recording, log)
+    invariant has_settled_up_to(start, recording, selection)
     invariant every progress in all_progress {
       every signals: Signals {
         if recorded(recording, progress.baseline, signals) {
-          progress.is_at(start, signals, recording.integration, log)
+          progress.is_at(start, signals, recording.integration, selection)
         }
       }
     }
@@ -86,7 +91,7 @@ pub fn run<E>(
 
     // The window takes in the time before its first sample, which may be a whole integration.
     window = read_window(recording, Span { start, end: first + step })
-    outcomes = settle_all(all_progress, window, recording, log)
+    outcomes = settle_all(all_progress, window, recording, selection)
     all_progress = outcomes.map(outcome => outcome.progress)
     discard_in_order(outcomes.flat_map(outcome => outcome.discards), report)
     start = window.span.end
@@ -95,22 +100,22 @@ pub fn run<E>(
 
 spec fn should_keep(
   recording: Recording,
-  log: FlagLog,
+  selection: Selection,
   baseline: Baseline,
   integration: Int,
 ) -> Bool {
   has_samples(recording, baseline, integration)
-    and not is_flagged(log, baseline, integration, recording.integration)
+    and not is_excluded(selection, baseline, integration, recording.integration)
 }
 
 spec fn should_discard(
   recording: Recording,
-  log: FlagLog,
+  selection: Selection,
   baseline: Baseline,
   integration: Int,
 ) -> Bool {
   has_samples(recording, baseline, integration)
-    and is_flagged(log, baseline, integration, recording.integration)
+    and is_excluded(selection, baseline, integration, recording.integration)
 }
 
 spec fn recorded(recording: Recording, baseline: Baseline, signals: Signals) -> Bool {
@@ -194,42 +199,45 @@ fn settle_all(
   all_progress: [Progress],
   window: Window,
   recording: Recording,
-  log: FlagLog,
+  selection: Selection,
 ) -> List<Outcome> {
   proved require follows_each_baseline(all_progress, recording)
-  claim before keep(baseline, integration, _) { should_keep(recording, log, baseline, integration) }
+  claim before keep(baseline, integration, _) {
+    should_keep(recording, selection, baseline, integration)
+  }
+
   claim before keep(baseline, integration, visibility) {
     any progress in all_progress {
       progress.baseline == baseline
         and is_whole_integration(
-          visibility, integration, progress, window, recording.integration, log,
+          visibility, integration, progress, window, recording.integration, selection,
         )
     }
   }
 
   claim if succeeds {
     result.size == all_progress.size and every at, outcome in result {
-      is_outcome_of(outcome, all_progress[at], window, recording.integration, log)
+      is_outcome_of(outcome, all_progress[at], window, recording.integration, selection)
     }
   }
 
-  claim if succeeds { has_kept_window(recording, log, window.span) }
+  claim if succeeds { has_kept_window(recording, selection, window.span) }
   claim if succeeds {
     follows_each_baseline(result.map(outcome => outcome.progress), recording)
   }
 
   claim if succeeds {
-    are_discards_of(result.flat_map(outcome => outcome.discards), recording, log, window.span)
+    are_discards_of(result.flat_map(outcome => outcome.discards), recording, selection, window.span)
   }
 
   size = recording.integration
-  outcomes = cores.map(all_progress, progress => settle(progress, window, size, log))
-  proof outcomes_cover_window(outcomes, all_progress, window, recording, log)
+  outcomes = cores.map(all_progress, progress => settle(progress, window, size, selection))
+  proof outcomes_cover_window(outcomes, all_progress, window, recording, selection)
   prove every baseline: Baseline {
     every integration: Size {
       keep(baseline, integration).calls.size == all_progress.count(
         progress => baseline == progress.baseline
-          and is_kept_in(window.span, progress, integration, size, log)
+          and is_kept_in(window.span, progress, integration, size, selection)
       )
     }
   }
@@ -238,12 +246,17 @@ fn settle_all(
 }
 
 // Takes one baseline through the window, and credits the integrations that it keeps there.
-fn settle(progress: Progress, window: Window, size: IntegrationSize, log: FlagLog) -> Outcome {
-  claim if succeeds { is_outcome_of(result, progress, window, size, log) }
+fn settle(
+  progress: Progress,
+  window: Window,
+  size: IntegrationSize,
+  selection: Selection,
+) -> Outcome {
+  claim if succeeds { is_outcome_of(result, progress, window, size, selection) }
   claim before keep(baseline, integration, visibility) {
     baseline == progress.baseline
-      and is_kept_in(window.span, progress, integration, size, log)
-      and is_whole_integration(visibility, integration, progress, window, size, log)
+      and is_kept_in(window.span, progress, integration, size, selection)
+      and is_whole_integration(visibility, integration, progress, window, size, selection)
   }
 
   claim if succeeds {
@@ -251,7 +264,7 @@ fn settle(progress: Progress, window: Window, size: IntegrationSize, log: FlagLo
       every integration: Size {
         keep(baseline, integration).calls.size == Int(
           baseline == progress.baseline
-            and is_kept_in(window.span, progress, integration, size, log)
+            and is_kept_in(window.span, progress, integration, size, selection)
         )
       }
     }
@@ -260,7 +273,7 @@ fn settle(progress: Progress, window: Window, size: IntegrationSize, log: FlagLo
   // A wide array's window takes longer than a signal allows.
   if not tasks.yield_now() { fail Interrupted {} }
 
-  outcome = integrate.advance(progress, window, size, log)
+  outcome = integrate.advance(progress, window, size, selection)
   for at, kept in outcome.kept {
     invariant has_kept(progress.baseline, outcome.kept[..at])
 
@@ -271,9 +284,12 @@ fn settle(progress: Progress, window: Window, size: IntegrationSize, log: FlagLo
 }
 
 fn discard_in_order<E>(take discards: List<Discard>, report: fn(Discard) fails E) {
-  claim before discard(baseline, integration, causes, _) {
+  claim before discard(baseline, integration, causes, is_off_scan, _) {
     any each in discards {
-      each.baseline == baseline and each.integration == integration and each.causes == causes
+      each.baseline == baseline
+        and each.integration == integration
+        and each.causes == causes
+        and each.is_off_scan == is_off_scan
     }
   }
 
@@ -283,7 +299,7 @@ fn discard_in_order<E>(take discards: List<Discard>, report: fn(Discard) fails E
   for at, each in discards {
     invariant has_discarded(discards[..at])
 
-    discard(each.baseline, each.integration, each.causes, report)
+    discard(each.baseline, each.integration, each.causes, each.is_off_scan, report)
   }
 }
 
@@ -303,7 +319,8 @@ fn discard<E>(
   baseline: Baseline,
   integration: Size,
   take causes: List<Cause>,
+  is_off_scan: Bool,
   report: fn(Discard) fails E,
 ) {
-  report(Discard { integration, baseline, causes })
+  report(Discard { integration, baseline, causes, is_off_scan })
 }

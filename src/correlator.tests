@@ -1,21 +1,51 @@
 import io
 import json { Json }
 import system { FakeDisk }
-import ./flags { Flag, Reason }
+import ./flags { Flag, FlagLog, Reason }
 import ./helpers { is_balanced, record }
 import ./live
+import ./scans
 import ./tallies { Accounts, BaselineSum, Snapshot, new_accounts }
 
 with Fs, Disk, FileInfo, FileControl = FakeDisk.new(), Accounts = new_accounts(4)
 
 type Small = Int where 1 <= it <= 9
 type Time = Int where 0 <= it <= 30
+type Gap = Int where 0 <= it <= 9
 type AntennaNumber = Int where 0 <= it < 4
 
 // The offset is at most one integration, since the program refuses any other.
 data Dish { lateness: Time, frame_samples: Small, frames: Time }
 data Fault { antenna: AntennaNumber, start: Time, length: Small, reason: Reason }
-data Night { size: Small, dishes: [Dish; 4], faults: List<Fault>, seed: u8 }
+
+// A scan starts `gap` samples after the last one, and goes on for `extra` samples after its first
+// whole integration. The program refuses a list with any other kind.
+data Slot { gap: Gap, extra: Time }
+
+data Night {
+  size: Small,
+  dishes: [Dish; 4],
+  faults: List<Fault>,
+  seed: u8,
+  slots: [Slot; 4]? = none,
+}
+
+fn Night.scans(self) -> List<Span> {
+  slots = @slots else return []
+  var spans = List<Span>()
+  for slot in slots {
+    start = (spans.last()?.end else 0) + slot.gap
+    spans.push(Span { start, end: start.round_up(@size) + @size + slot.extra % (4 * @size) })
+  }
+
+  spans
+}
+
+fn Night.schedule(self) -> scans.Schedule? {
+  if @scans().is_empty() { return none }
+  rows = @scans().map(span => "source,{span.start},{span.end}\n")
+  scans.parse("source,start,end\n" + rows.reversed().join(""), @size)
+}
 
 fn Night.offset(self, antenna: Int) -> Int { @dishes[antenna].lateness % (@size + 1) }
 
@@ -41,7 +71,8 @@ fn Night.run<E>(self, window: Size, report: fn(Discard) fails E) {
     reason: fault.reason,
   }))
 
-  run(stream.open_all(["s0", "s1", "s2", "s3"], @size), log, window, report)
+  selection = Selection { log, schedule: @schedule() }
+  run(stream.open_all(["s0", "s1", "s2", "s3"], @size), selection, window, report)
 }
 
 fn Night.correlate(self, window: Size) -> List<Discard> {
@@ -81,15 +112,29 @@ fn Night.causes(self, lower: Int, upper: Int, integration: Int) -> List<Cause> {
   causes
 }
 
+fn Night.scan(self, integration: Int) -> Int? {
+  @scans().find_where(span => every time in integration * @size..(integration + 1) * @size {
+    span.start <= time < span.end
+  })
+}
+
+fn Night.is_off_scan(self, integration: Int) -> Bool {
+  not @scans().is_empty() and @scan(integration) is none
+}
+
+fn Night.is_wanted(self, lower: Int, upper: Int, integration: Int) -> Bool {
+  @causes(lower, upper, integration).is_empty() and not @is_off_scan(integration)
+}
+
 const pairs = [(0, 1), (0, 2), (1, 2), (0, 3), (1, 3), (2, 3)]
 
-// Every sum that each baseline may have during a run: that of its first few unflagged integrations.
+// Every sum that each baseline may have during a run: that of its first few kept integrations.
 fn Night.stages(self) -> List<List<BaselineSum>> {
   pairs.map(((lower, upper)) => {
     var sum = BaselineSum {}, stages: List<BaselineSum> = [sum]
     for integration in 0..64 / @size + 1 {
       visibility = @visibility(lower, upper, integration)
-      if visibility.weight == 0.0 or not @causes(lower, upper, integration).is_empty() { continue }
+      if visibility.weight == 0.0 or not @is_wanted(lower, upper, integration) { continue }
       sum = BaselineSum { total: sum.total + visibility, integrations: sum.integrations + 1 }
       stages.push(sum)
     }
@@ -108,15 +153,19 @@ fn Night.expected(self) -> (Snapshot, List<Discard>) {
   for integration in 0..64 / @size + 1 {
     for number, (lower, upper) in pairs {
       visibility = @visibility(lower, upper, integration)
-      causes = @causes(lower, upper, integration)
       if visibility.weight == 0.0 { continue }
-      if causes.is_empty() {
+      if @is_wanted(lower, upper, integration) {
         sums.tallies[lower] += visibility
         sums.tallies[upper] += visibility
         sums.baselines[number].total += visibility
         sums.baselines[number].integrations += 1
       } else {
-        discards.push(Discard { integration, baseline: Baseline { lower, upper }, causes })
+        discards.push(Discard {
+          integration,
+          baseline: Baseline { lower, upper },
+          causes: @causes(lower, upper, integration),
+          is_off_scan: @is_off_scan(integration),
+        })
       }
     }
   }
@@ -152,13 +201,38 @@ test "the size of a window changes nothing" {
   expect (tallies.snapshot(4), discards) == stormy.expected()
 }
 
+// Its scans are from 0 to 7, 7 to 10, 12 to 17 and 26 to 28. So integrations 3 and 5 are off scan,
+// and the first of those is flagged too.
+const scanned = Night {
+  ..stormy,
+  size: 2,
+  slots: [
+    Slot { gap: 0, extra: 5 },
+    Slot { gap: 0, extra: 0 },
+    Slot { gap: 2, extra: 3 },
+    Slot { gap: 9, extra: 0 },
+  ],
+}
+
+test "an integration that's off scan is discarded once, flagged or not" {
+  discards = scanned.correlate(each(1..18))
+  expect discards.filter(each => each.is_off_scan).map(each => (each.integration, each.causes.size))
+    == [(3, 2), (3, 1), (3, 1), (5, 0)]
+  expect (tallies.snapshot(4), discards) == scanned.expected()
+}
+
 test "the time before a late start takes no work" {
   size = visibility.max_integration
   for antenna, offset in [0, size - 1, size - 1, size] {
     Fs.files["s{antenna}"] = record(antenna, u64(offset), 2, [1, 0, 1, 0])
   }
 
-  run(stream.open_all(["s0", "s1", "s2", "s3"], size), FlagLog.of([]), 4, _ => {})
+  run(
+    stream.open_all(["s0", "s1", "s2", "s3"], size),
+    Selection { log: FlagLog.of([]) },
+    4,
+    _ => {},
+  )
   expect tallies.snapshot(4).baselines.map(sum => (sum.integrations, sum.total.real))
     == [(0, 0.0), (0, 0.0), (2, 2.0), (0, 0.0), (1, 1.0), (1, 1.0)]
 }

@@ -5,11 +5,15 @@ part proofs/integrate
 
 import ./baselines { Baseline }
 import ./flags { Cause, FlagLog }
+import ./scans { Schedule }
 import ./spans { Span }
 import ./visibility { Block, IntegrationSize, Sum, Visibility }
 
+// What decides whether an integration is kept. With no schedule, none is off scan.
+pub data Selection { log: FlagLog, schedule: Schedule? = none }
+
 pub data Kept { integration: Size, visibility: Visibility }
-pub data Discard { integration: Size, baseline: Baseline, causes: List<Cause> }
+pub data Discard { integration: Size, baseline: Baseline, causes: List<Cause>, is_off_scan: Bool }
 
 // Where a baseline stands between two windows.
 pub data Progress {
@@ -53,22 +57,22 @@ pub spec fn Progress.is_at(
   time: Int,
   signals: Signals,
   size: IntegrationSize,
-  log: FlagLog,
+  selection: Selection,
 ) -> Bool {
   signals.lower.span.shared_with(signals.upper.span) == @shared
-    and @unfinished.holds(carried(signals, log, @baseline, size, time))
+    and @unfinished.holds(carried(signals, selection, @baseline, size, time))
 }
 
 // Only an integration that will be kept, and has more samples to come, has a sum to carry.
 spec fn carried(
   signals: Signals,
-  log: FlagLog,
+  selection: Selection,
   baseline: Baseline,
   size: IntegrationSize,
   time: Int,
 ) -> Sum {
   is_over = time >= min(signals.lower.span.end, signals.upper.span.end)
-  if is_over or is_flagged(log, baseline, time / size, size) { return Sum {} }
+  if is_over or is_excluded(selection, baseline, time / size, size) { return Sum {} }
   signals.during(time / size * size, time)
 }
 
@@ -104,32 +108,36 @@ fn Window.cross_multiply(self, baseline: Baseline, period: Span) -> Visibility {
 // Takes a baseline through the next window. So that each integration is settled only once, one
 // that's discarded belongs to the window in which it starts, and one that's kept belongs to the
 // window that has its last shared sample.
-pub fn advance(progress: Progress, window: Window, size: IntegrationSize, log: FlagLog) -> Outcome {
+pub fn advance(
+  progress: Progress,
+  window: Window,
+  size: IntegrationSize,
+  selection: Selection,
+) -> Outcome {
   claim every kept in result.kept {
-    not is_flagged(log, progress.baseline, kept.integration, size)
+    not is_excluded(selection, progress.baseline, kept.integration, size)
   }
 
   claim every discard in result.discards {
-    is_flagged(log, progress.baseline, discard.integration, size)
+    is_excluded(selection, progress.baseline, discard.integration, size)
   }
 
   // A discard names this baseline, and each of the reasons that apply to it.
   claim every discard in result.discards {
-    discard.baseline == progress.baseline
-      and lists_causes(discard.causes, log, progress.baseline, discard.integration, size)
+    discard.baseline == progress.baseline and has_its_reasons(discard, selection, size)
   }
 
   claim every number: Size {
     result.discards.count(discard => discard.integration == number) == Int(
       starts_in(window.span, progress.shared, number, size)
-        and is_flagged(log, progress.baseline, number, size)
+        and is_excluded(selection, progress.baseline, number, size)
     )
   }
 
   claim every number: Size {
     result.kept.count(kept => kept.integration == number) == Int(
       ends_in(window.span, progress.shared, number, size)
-        and not is_flagged(log, progress.baseline, number, size)
+        and not is_excluded(selection, progress.baseline, number, size)
     )
   }
 
@@ -137,10 +145,11 @@ pub fn advance(progress: Progress, window: Window, size: IntegrationSize, log: F
   claim result.progress.baseline == progress.baseline and result.progress.shared == progress.shared
   claim every signals: Signals {
     if window.shows(signals, progress.baseline)
-        and progress.is_at(window.span.start, signals, size, log) {
-      result.progress.is_at(window.span.end, signals, size, log) and every kept in result.kept {
-        kept.visibility.holds(signals.integration(kept.integration, size))
-      }
+        and progress.is_at(window.span.start, signals, size, selection) {
+      result.progress.is_at(window.span.end, signals, size, selection)
+        and every kept in result.kept {
+          kept.visibility.holds(signals.integration(kept.integration, size))
+        }
     }
   }
 
@@ -151,7 +160,7 @@ pub fn advance(progress: Progress, window: Window, size: IntegrationSize, log: F
       discards.count(discard => discard.integration == number) == Int(
         number < integration
           and starts_in(window.span, shared, number, size)
-          and is_flagged(log, baseline, number, size)
+          and is_excluded(selection, baseline, number, size)
       )
     }
 
@@ -159,13 +168,16 @@ pub fn advance(progress: Progress, window: Window, size: IntegrationSize, log: F
       kept.count(each => each.integration == number) == Int(
         number < integration
           and ends_in(window.span, shared, number, size)
-          and not is_flagged(log, baseline, number, size)
+          and not is_excluded(selection, baseline, number, size)
       )
     }
 
     invariant every signals: Signals {
-      if window.shows(signals, baseline) and progress.is_at(window.span.start, signals, size, log) {
-        sum.holds(carried(signals, log, baseline, size, reached(window.span, integration, size)))
+      if window.shows(signals, baseline)
+          and progress.is_at(window.span.start, signals, size, selection) {
+        sum.holds(
+          carried(signals, selection, baseline, size, reached(window.span, integration, size))
+        )
           and every each in kept {
             each.visibility.holds(signals.integration(each.integration, size))
           }
@@ -174,27 +186,28 @@ pub fn advance(progress: Progress, window: Window, size: IntegrationSize, log: F
 
     prove every signals: Signals {
       if signals.lower.span.shared_with(signals.upper.span) == shared {
-        steps_right(signals, log, baseline, shared, window.span, integration, size)
+        steps_right(signals, selection, baseline, shared, window.span, integration, size)
       }
     } by {
-      one_step(signals, log, baseline, shared, window.span, integration, size)
+      one_step(signals, selection, baseline, shared, window.span, integration, size)
     }
 
     whole = period(integration, size)
     recorded = whole.shared_with(shared) else continue
-    causes = log.causes(baseline, whole)
-    if causes.is_empty() {
+    causes = selection.log.causes(baseline, whole)
+    is_off_scan = selection.schedule is some(schedule) and schedule.scan_of(whole) is none
+    if causes.is_empty() and not is_off_scan {
       more = window.cross_multiply(baseline, whole)
       prove every signals: Signals {
         if window.shows(signals, baseline)
-            and progress.is_at(window.span.start, signals, size, log) {
-          (sum + more).holds(so_far(signals, log, baseline, window.span, integration, size))
+            and progress.is_at(window.span.start, signals, size, selection) {
+          (sum + more).holds(so_far(signals, selection, baseline, window.span, integration, size))
         }
       } by {
         visibility.sums_add(
           sum,
           more,
-          carried(signals, log, baseline, size, reached(window.span, integration, size)),
+          carried(signals, selection, baseline, size, reached(window.span, integration, size)),
           signals.during(
             reached(window.span, integration, size),
             reached(window.span, integration + 1, size),
@@ -207,11 +220,34 @@ pub fn advance(progress: Progress, window: Window, size: IntegrationSize, log: F
         kept.push(Kept { integration, visibility: replace(edit sum, Visibility {}) })
       }
     } else if whole.start >= window.span.start {
-      discards.push(Discard { integration, baseline, causes })
+      discards.push(Discard { integration, baseline, causes, is_off_scan })
     }
   }
 
   Outcome { kept, discards, progress: Progress { ..progress, unfinished: sum } }
+}
+
+// Whether the integration is flagged on either antenna, or is off scan.
+pub spec fn is_excluded(
+  selection: Selection,
+  baseline: Baseline,
+  integration: Int,
+  size: Int,
+) -> Bool {
+  is_flagged(selection.log, baseline, integration, size)
+    or is_in_no_scan(selection, integration, size)
+}
+
+// Whether there are scans, and none of them holds the integration's whole period.
+pub spec fn is_in_no_scan(selection: Selection, integration: Int, size: Int) -> Bool {
+  selection.schedule is some(schedule) and not any scan in schedule.scans {
+    scan.span.start <= integration * size and (integration + 1) * size <= scan.span.end
+  }
+}
+
+pub spec fn has_its_reasons(discard: Discard, selection: Selection, size: Int) -> Bool {
+  lists_causes(discard.causes, selection.log, discard.baseline, discard.integration, size)
+    and discard.is_off_scan == is_in_no_scan(selection, discard.integration, size)
 }
 
 // Whether a flag on either antenna covers any sample of the integration.

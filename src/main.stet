@@ -1,4 +1,4 @@
-// correlate --integration SAMPLES [--flags FILE] --out FOLDER STREAM...
+// correlate --integration SAMPLES [--flags FILE] [--scans FILE] --out FOLDER STREAM...
 import cli
 import error
 import io
@@ -7,8 +7,10 @@ import system
 import ./baselines { AntennaCount }
 import ./correlator
 import ./flags { FlagLog }
+import ./integrate { Selection }
 import ./live
 import ./reports
+import ./scans { Schedule }
 import ./stream { Recording }
 import ./tallies { Accounts }
 import ./visibility { IntegrationSize }
@@ -35,6 +37,7 @@ type Interval = Duration where it > 0s, "must be more than 0s"
 data Options {
   integration: IntegrationSize,  // the number of samples in one integration
   flags: cli.File?,              // the flag log
+  scans: cli.File?,              // the list of scans
   out: cli.File,                 // the folder for the results
   interval: Interval = 1s,       // how often to update live.json
   streams: List<cli.File>,       // one file for each antenna, in any order
@@ -43,6 +46,7 @@ data Options {
 Options is cli.Cli {
   integration as "-i --integration SAMPLES",
   flags as "-f --flags FILE",
+  scans as "--scans FILE",
   out as "-o --out FOLDER",
   interval as "--every TIME",
   streams as "STREAM"
@@ -65,6 +69,12 @@ fn read_flags(file: cli.File?, antennas: AntennaCount) -> FlagLog {
   flags.parse(text, antennas) catch e { fail error.other("{path}: {system.unquoted_line("{e}")}") }
 }
 
+fn read_scans(file: cli.File?, size: IntegrationSize) -> Schedule? {
+  path = try file?.path()
+  text = io.read_text(path)
+  scans.parse(text, size) catch e { fail error.other("{path}: {system.unquoted_line("{e}")}") }
+}
+
 // A run replaces nothing, so a folder never mixes two runs' results, and no input is overwritten.
 // The lock turns a second run away before it can get in the way of this one's saves.
 fn reserve(folder: io.Folder) -> io.Lock {
@@ -76,13 +86,13 @@ fn reserve(folder: io.Folder) -> io.Lock {
   lock
 }
 
-fn write_results(recording: Recording, log: FlagLog, folder: io.Folder) {
+fn write_results(recording: Recording, selection: Selection, folder: io.Folder) {
   // There may be too many discards to hold in memory, so they're written as they come.
   folder.save_with(Output.discards.file, add => {
     add(reports.discards_header)
     correlator.run(
       recording,
-      log,
+      selection,
       discard => add(reports.discard_row(discard, recording.integration)),
     )
   })
@@ -97,10 +107,14 @@ fn run(options: Options) {
   claim correlator.run.calls.size <= 1
 
   // The correlator's claims are about what it's given, so that has to be what the user asked for.
-  claim before correlator.run(recording, log, _, _) {
+  claim before correlator.run(recording, selection, _, _) {
     recording.integration == options.integration
       and (options.flags is none
-        or any flags.parse(_, _) returned parsed { parsed.flags == log.flags })
+        or any flags.parse(_, _) returned parsed { parsed.flags == selection.log.flags })
+      and match selection.schedule {
+        some(schedule) => any scans.parse(_, _) returned parsed { parsed.scans == schedule.scans }
+        none => options.scans is none
+      }
   }
 
   // So every save goes to the one folder that was reserved.
@@ -108,6 +122,7 @@ fn run(options: Options) {
 
   recording = stream.open_all(options.streams.map(file => file.path()), options.integration)
   log = read_flags(options.flags, recording.antennas())
+  selection = Selection { log, schedule: read_scans(options.scans, options.integration) }
   folder = io.Folder.open_or_create(options.out.path())
   _lock = reserve(folder)
   feed = live.Feed {
@@ -118,7 +133,7 @@ fn run(options: Options) {
   }
 
   with Accounts = tallies.new_accounts(recording.antennas()) {
-    feed.during(() => write_results(recording, log, folder))
+    feed.during(() => write_results(recording, selection, folder))
   }
 }
 

@@ -14,6 +14,22 @@ fn with_recording(scene: fn()) {
     write_file("b", record(1, 0, 3, [0, 2, 0, 2, 0, 2, 0, 2, 0, 2, 0, 2]))
     write_file("c", record(2, 1, 5, [3, 4, 3, 4, 3, 4, 3, 4, 3, 4]))
     write_file("flags", "antenna,start,end,reason\n0,2,3,pointing\n1,3,4,interference\n")
+    write_file("scans", "source,start,end\nCas A,0,4\n3C286,4,6\n")
+    scene()
+  })
+}
+
+// The files of the ticket "Average by scan and by interval".
+fn with_scanned_night(scene: fn()) {
+  scenarios.run(main, autostart: false, () => {
+    write_file("a.bca", record(0, 0, 13, [
+      3, 4, 2, 4, 1, 3, 3, 3, 2, 1, 3, 2, 3, 1, 2, 3, 0, 4, 0, 2, 2, 0, 4, 3, 3, 1,
+    ]))
+    write_file("b.bca", record(1, 0, 12, [
+      1, 1, 2, 2, 0, 0, 4, 2, 3, 0, 3, 4, 4, 4, 0, 4, 2, 3, 0, 0, 4, 0, 3, 3,
+    ]))
+    write_file("scans.csv", "source,start,end\nCas A,7,12\n3C286,0,7\n")
+    write_file("flags.csv", "antenna,start,end,reason\n1,2,3,pointing\n0,7,8,interference\n")
     scene()
   })
 }
@@ -94,6 +110,36 @@ test "bad input is refused, and no results are written" with scenarios {
   })
 }
 
+test "what's off scan is discarded, with that reason after any flags'" with scenarios {
+  with_scanned_night(() => {
+    expect run_command("-i 2 -f flags.csv --scans scans.csv -o out a.bca b.bca") == CommandResult {}
+    expect read_lines("out/discards.csv")[1..]
+      == ["1,2,4,0,0,1,antenna 1 pointing", "3,6,8,0,0,1,antenna 0 interference; off scan"]
+    expect read_lines("out/tallies.csv")[1..] == ["0,83,7,8", "1,83,7,8"]
+
+    expect run_command("-i 2 --scans scans.csv -o unflagged a.bca b.bca") == CommandResult {}
+    expect read_lines("unflagged/discards.csv")[1..] == ["3,6,8,0,0,1,off scan"]
+  })
+}
+
+test "a bad scan list is refused before anything is written" with scenarios {
+  with_scanned_night(() => {
+    for (list, message) in [
+      ("3C286,0,7\n", "the first line has to be source,start,end"),
+      ("source,start,end\n", "there are no scans"),
+      ("source,start,end\n,0,7\n", "line 2: the source is empty"),
+      ("source,start,end\n3C286,0,7\nCas A,6,12\n", "line 3: the scan overlaps the one on line 2"),
+      ("source,start,end\n3C286,1,3\nCas A,4,12\n", "line 2: the scan holds no whole integration"),
+      ("source,start,end,note\n3C286,0,4,\"\nCas A,4,8,\"\n", "line 2: a cell has a line break"),
+    ] {
+      write_file("scans.csv", list)
+      expect run_command("-i 2 --scans scans.csv -o out a.bca b.bca")
+        == refusal(`"scans.csv": ` + message)
+      expect not main_host().run_function(() => io.exists("out"))
+    }
+  })
+}
+
 test "a wrong command line exits with 2" with scenarios {
   with_recording(() => {
     for arguments in [
@@ -111,8 +157,9 @@ test "a wrong command line exits with 2" with scenarios {
 test "an option that's given twice is refused, so no flag log is ignored" with scenarios {
   with_recording(() => {
     write_file("more_flags", "antenna,start,end,reason\n0,0,1,pointing\n")
-    again = each("-f more_flags", "--flags more_flags", "-i 3", "-o other", "--every 2s")
-    ended = run_command("-i 2 -f flags -o out --every 1s {again} a b")
+    again =
+      each("-f more_flags", "--flags more_flags", "-i 3", "-o other", "--every 2s", "--scans more")
+    ended = run_command("-i 2 -f flags --scans scans -o out --every 1s {again} a b")
     expect ended.exit_code == 2
     expect ended.stderr.contains("was given twice")
   })

@@ -39,6 +39,7 @@ pub const discards_header = "integration,start,end,baseline,lower,upper,reasons\
 
 pub fn discard_row(discard: Discard, size: IntegrationSize) -> Text {
   period = integrate.period(discard.integration, size)
-  reasons = discard.causes.map(cause => "antenna {cause.antenna} {cause.reason.name}").join("; ")
-  "{discard.integration},{period.start},{period.end},{cells(discard.baseline)},{reasons}\n"
+  var reasons = discard.causes.map(cause => "antenna {cause.antenna} {cause.reason.name}")
+  if discard.is_off_scan { reasons.push("off scan") }
+  "{discard.integration},{period.start},{period.end},{cells(discard.baseline)},{reasons.join("; ")}\n"
 }

@@ -16,6 +16,17 @@ spec fn are_in_order(scans: [Scan]) -> Bool {
   }
 }
 
+// Returns the number of the scan that holds the whole period.
+pub fn Schedule.scan_of(self, period: Span) -> Size? {
+  claim if result is some(number) { number < @scans.size }
+  claim every number, scan in @scans {
+    (result == number) == (scan.span.start <= period.start and period.end <= scan.span.end)
+  }
+
+  started = @scans.partition_point(scan => scan.span.start <= period.start)
+  if started > 0 and period.end <= @scans[started - 1].span.end { started - 1 } else { none }
+}
+
 // The first integration that lies wholly in the scan, and the one after the last.
 fn Scan.integrations(self, size: IntegrationSize) -> (Size, Size) {
   (@span.start.ceil_div(size), @span.end / size)

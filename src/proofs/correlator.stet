@@ -34,15 +34,15 @@ proof fn all_are_numbered(antennas: AntennaCount) {
 
 // Whether the calls so far have kept each integration that ends by this time, and discarded each
 // one that starts before it.
-spec fn has_settled_up_to(time: Int, recording: Recording, log: FlagLog) -> Bool {
+spec fn has_settled_up_to(time: Int, recording: Recording, selection: Selection) -> Bool {
   every baseline: Baseline {
     every integration: Size {
       keep(baseline, integration).calls.size == Int(
-        should_keep(recording, log, baseline, integration)
+        should_keep(recording, selection, baseline, integration)
           and last_sample(recording, baseline, integration) < time
       )
         and discard(baseline, integration).calls.size == Int(
-          should_discard(recording, log, baseline, integration)
+          should_discard(recording, selection, baseline, integration)
             and integration * recording.integration < time
         )
     }
@@ -53,11 +53,11 @@ spec fn last_sample(recording: Recording, baseline: Baseline, integration: Int) 
   min((integration + 1) * recording.integration, shared_span(recording, baseline)?.end else 0) - 1
 }
 
-spec fn has_kept_window(recording: Recording, log: FlagLog, window: Span) -> Bool {
+spec fn has_kept_window(recording: Recording, selection: Selection, window: Span) -> Bool {
   every baseline: Baseline {
     every integration: Size {
       keep(baseline, integration).calls.size == Int(
-        should_keep(recording, log, baseline, integration)
+        should_keep(recording, selection, baseline, integration)
           and window.has(last_sample(recording, baseline, integration))
       )
     }
@@ -67,17 +67,15 @@ spec fn has_kept_window(recording: Recording, log: FlagLog, window: Span) -> Boo
 spec fn are_discards_of(
   discards: [Discard],
   recording: Recording,
-  log: FlagLog,
+  selection: Selection,
   window: Span,
 ) -> Bool {
-  (every each in discards {
-    lists_causes(each.causes, log, each.baseline, each.integration, recording.integration)
-  })
+  (every each in discards { has_its_reasons(each, selection, recording.integration) })
     and every baseline: Baseline {
       every integration: Size {
         discards.count(each => each.baseline == baseline and each.integration == integration)
           == Int(
-            should_discard(recording, log, baseline, integration)
+            should_discard(recording, selection, baseline, integration)
               and window.has(integration * recording.integration)
           )
       }
@@ -89,10 +87,10 @@ spec fn is_kept_in(
   progress: Progress,
   integration: Int,
   size: Int,
-  log: FlagLog,
+  selection: Selection,
 ) -> Bool {
   integrate.ends_in(window, progress.shared, integration, size)
-    and not is_flagged(log, progress.baseline, integration, size)
+    and not is_excluded(selection, progress.baseline, integration, size)
 }
 
 spec fn leads_into(
@@ -100,9 +98,10 @@ spec fn leads_into(
   progress: Progress,
   signals: Signals,
   size: IntegrationSize,
-  log: FlagLog,
+  selection: Selection,
 ) -> Bool {
-  window.shows(signals, progress.baseline) and progress.is_at(window.span.start, signals, size, log)
+  window.shows(signals, progress.baseline)
+    and progress.is_at(window.span.start, signals, size, selection)
 }
 
 spec fn is_whole_integration(
@@ -111,10 +110,10 @@ spec fn is_whole_integration(
   progress: Progress,
   window: Window,
   size: IntegrationSize,
-  log: FlagLog,
+  selection: Selection,
 ) -> Bool {
   every signals: Signals {
-    if leads_into(window, progress, signals, size, log) {
+    if leads_into(window, progress, signals, size, selection) {
       visibility.holds(signals.integration(integration, size))
     }
   }
@@ -125,23 +124,22 @@ spec fn is_outcome_of(
   progress: Progress,
   window: Window,
   size: IntegrationSize,
-  log: FlagLog,
+  selection: Selection,
 ) -> Bool {
   outcome.progress.baseline == progress.baseline
     and outcome.progress.shared == progress.shared
     and (every signals: Signals {
-      if leads_into(window, progress, signals, size, log) {
-        outcome.progress.is_at(window.span.end, signals, size, log)
+      if leads_into(window, progress, signals, size, selection) {
+        outcome.progress.is_at(window.span.end, signals, size, selection)
       }
     })
     and (every each in outcome.discards {
-      each.baseline == progress.baseline
-        and lists_causes(each.causes, log, each.baseline, each.integration, size)
+      each.baseline == progress.baseline and has_its_reasons(each, selection, size)
     })
     and every number: Size {
       outcome.discards.count(each => each.integration == number) == Int(
         integrate.starts_in(window.span, progress.shared, number, size)
-          and is_flagged(log, progress.baseline, number, size)
+          and is_excluded(selection, progress.baseline, number, size)
       )
     }
 }
@@ -170,24 +168,29 @@ proof fn outcomes_cover_window(
   all_progress: [Progress],
   window: Window,
   recording: Recording,
-  log: FlagLog,
+  selection: Selection,
 ) {
   spec size = recording.integration
 
   require follows_each_baseline(all_progress, recording), outcomes.size == all_progress.size
   require every at, outcome in outcomes {
-    is_outcome_of(outcome, all_progress[at], window, size, log)
+    is_outcome_of(outcome, all_progress[at], window, size, selection)
   }
 
   claim follows_each_baseline(outcomes.map(outcome => outcome.progress), recording)
-  claim are_discards_of(outcomes.flat_map(outcome => outcome.discards), recording, log, window.span)
+  claim are_discards_of(
+    outcomes.flat_map(outcome => outcome.discards),
+    recording,
+    selection,
+    window.span,
+  )
 
   prove every baseline: Baseline {
     every integration: Size {
       outcomes
           .flat_map(outcome => outcome.discards)
           .count(each => each.baseline == baseline and each.integration == integration)
-        == if should_discard(recording, log, baseline, integration)
+        == if should_discard(recording, selection, baseline, integration)
             and window.span.has(integration * size) {
               all_progress.count(progress => progress.baseline == baseline)
             } else {
@@ -195,7 +198,7 @@ proof fn outcomes_cover_window(
             }
     }
   } by {
-    discards_add_up(outcomes, all_progress, window, recording, log, baseline, integration)
+    discards_add_up(outcomes, all_progress, window, recording, selection, baseline, integration)
   }
 }
 
@@ -204,7 +207,7 @@ proof fn discards_add_up(
   all_progress: [Progress],
   window: Window,
   recording: Recording,
-  log: FlagLog,
+  selection: Selection,
   baseline: Baseline,
   integration: Size,
 ) {
@@ -216,7 +219,7 @@ proof fn discards_add_up(
   }
 
   require every at, outcome in outcomes {
-    is_outcome_of(outcome, all_progress[at], window, size, log)
+    is_outcome_of(outcome, all_progress[at], window, size, selection)
   }
 
   decreases outcomes.size
@@ -224,7 +227,7 @@ proof fn discards_add_up(
   claim outcomes
       .flat_map(outcome => outcome.discards)
       .count(each => each.baseline == baseline and each.integration == integration)
-    == if should_discard(recording, log, baseline, integration)
+    == if should_discard(recording, selection, baseline, integration)
         and window.span.has(integration * size) {
           all_progress.count(progress => progress.baseline == baseline)
         } else {
@@ -238,7 +241,7 @@ proof fn discards_add_up(
       all_progress[..last],
       window,
       recording,
-      log,
+      selection,
       baseline,
       integration,
     )

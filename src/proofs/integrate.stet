@@ -9,29 +9,30 @@ spec fn reached(window: Span, integration: Int, size: Int) -> Int {
 // What was carried into this integration, plus its products in this window.
 spec fn so_far(
   signals: Signals,
-  log: FlagLog,
+  selection: Selection,
   baseline: Baseline,
   window: Span,
   integration: Int,
   size: IntegrationSize,
 ) -> Sum {
   (from, to) = (reached(window, integration, size), reached(window, integration + 1, size))
-  carried(signals, log, baseline, size, from).plus(signals.during(from, to))
+  carried(signals, selection, baseline, size, from).plus(signals.during(from, to))
 }
 
 spec fn steps_right(
   signals: Signals,
-  log: FlagLog,
+  selection: Selection,
   baseline: Baseline,
   shared: Span,
   window: Span,
   integration: Int,
   size: IntegrationSize,
 ) -> Bool {
-  before = carried(signals, log, baseline, size, reached(window, integration, size))
-  after = carried(signals, log, baseline, size, reached(window, integration + 1, size))
-  sum = so_far(signals, log, baseline, window, integration, size)
-  if not is_recorded(shared, integration, size) or is_flagged(log, baseline, integration, size) {
+  before = carried(signals, selection, baseline, size, reached(window, integration, size))
+  after = carried(signals, selection, baseline, size, reached(window, integration + 1, size))
+  sum = so_far(signals, selection, baseline, window, integration, size)
+  if not is_recorded(shared, integration, size)
+      or is_excluded(selection, baseline, integration, size) {
     before == Sum {} and after == Sum {}
   } else if ends_in(window, shared, integration, size) {
     sum.fits() and sum == signals.integration(integration, size) and after == Sum {}
@@ -42,7 +43,7 @@ spec fn steps_right(
 
 proof fn one_step(
   signals: Signals,
-  log: FlagLog,
+  selection: Selection,
   baseline: Baseline,
   shared: Span,
   window: Span,
@@ -51,7 +52,7 @@ proof fn one_step(
 ) {
   require signals.lower.span.shared_with(signals.upper.span) == shared
   require integration >= 0, integration * size < window.end, window.start < (integration + 1) * size
-  claim steps_right(signals, log, baseline, shared, window, integration, size)
+  claim steps_right(signals, selection, baseline, shared, window, integration, size)
 
   (lower, upper) = (signals.lower, signals.upper)
   (start, end) = (integration * size, (integration + 1) * size)
