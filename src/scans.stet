@@ -5,8 +5,14 @@ import ./visibility { IntegrationSize }
 
 pub data Scan { source: Text, span: Span }
 
-// The scans of a night. A scan's number is its index.
-pub type Schedule { pub readonly scans: List<Scan> }
+// The number of integrations that are averaged together.
+pub type Average = Int where it >= 1
+
+// The integrations of one scan from `first` up to, but not including, `end`.
+pub data Interval { scan: Size, first: Size, end: Size } where first < end
+
+// The scans of a night. A scan's number is its index. With no `average`, each is one interval.
+pub type Schedule { pub readonly scans: List<Scan>, pub readonly average: Average? }
   claim are_in_order(@scans)
 
 // Whether each scan ends before any later one starts, so that none overlap.
@@ -30,6 +36,21 @@ pub fn Schedule.scan_of(self, period: Span) -> Size? {
 // The first integration that lies wholly in the scan, and the one after the last.
 fn Scan.integrations(self, size: IntegrationSize) -> (Size, Size) {
   (@span.start.ceil_div(size), @span.end / size)
+}
+
+// Returns none if the integration is off scan.
+pub fn Schedule.interval_of(self, integration: Size, size: IntegrationSize) -> Interval? {
+  scan = try @scan_of(Span { start: integration * size, end: (integration + 1) * size })
+  (first, end) = @scans[scan].integrations(size)
+  average = @average else return Interval { scan, first, end }
+  start = integration - (integration - first) % average
+  Interval { scan, first: start, end: start + min(average, end - start) }
+}
+
+// One scan with no source, which has every integration that starts before `end`.
+pub fn whole_run(end: Size, size: IntegrationSize, average: Average) -> Schedule {
+  span = spans.between(0, end.round_up(size)) else return Schedule { scans: [], average }
+  Schedule { scans: [Scan { source: "", span }], average }
 }
 
 data Row { source: Text, start: Size, end: Size }
@@ -83,7 +104,7 @@ fn read_rows(text: Str, size: IntegrationSize) -> List<(Scan, Int)> {
 }
 
 // Reads a list in CSV, whose rows may come in any order.
-pub fn parse(text: Str, size: IntegrationSize) -> Schedule {
+pub fn parse(text: Str, size: IntegrationSize, average: Average? = none) -> Schedule {
   var rows = read_rows(text, size), scans = List<Scan>()
   if rows.is_empty() { fail BadList.no_scans }
 
@@ -96,5 +117,5 @@ pub fn parse(text: Str, size: IntegrationSize) -> Schedule {
     scans.push(scan)
   }
 
-  Schedule { scans }
+  Schedule { scans, average }
 }

@@ -74,3 +74,26 @@ test "a list is read in full, unless a scan is too short or two overlap" (
   expect is_valid
   expect schedule.scans == written.sorted_by(scan => scan.span.start)
 }
+
+// The scan, first integration and end of each interval that the first ten integrations are in.
+fn intervals(schedule: Schedule) -> List<(Size, Size, Size)> {
+  var found = List<(Size, Size, Size)>()
+  for integration in 0..10 {
+    interval = schedule.interval_of(integration, 2) else continue
+    expect interval.first <= integration < interval.end
+    found.push_unique((interval.scan, interval.first, interval.end))
+  }
+
+  found
+}
+
+test "intervals are counted from a scan's first whole integration, and stop at its last" {
+  list = header + "a,1,13\nb,13,18"
+  expect intervals(parse(list, 2, 2)) == [(0, 1, 3), (0, 3, 5), (0, 5, 6), (1, 7, 9)]
+  expect intervals(parse(list, 2, each(none, 5, Int.max_value()))) == [(0, 1, 6), (1, 7, 9)]
+}
+
+test "a whole run's scan goes to the end of its last integration" {
+  expect intervals(whole_run(each(13, 14), 2, 4)) == [(0, 0, 4), (0, 4, 7)]
+  expect intervals(whole_run(0, 2, 4)).is_empty()
+}
