@@ -3,11 +3,13 @@ part proofs/correlator
 
 import cores
 import tasks
+import ./averages { Row }
 import ./baselines { AntennaCount, Baseline }
 import ./flags { Cause }
 import ./integrate {
   Discard, Kept, Outcome, Progress, Selection, Signals, Window, has_its_reasons, is_excluded,
 }
+import ./scans { Interval }
 import ./spans { Span }
 import ./stream { Recording }
 import ./tallies
@@ -25,12 +27,14 @@ pub Interrupted is Shown {
 }
 
 // Credits each kept integration to the tallies. Passes each discarded one to `report`, in order of
-// integration and then of baseline.
+// integration and then of baseline. If there's a schedule, it passes each interval's rows to
+// `report_row`, in the same order.
 pub fn run<E>(
   recording: Recording,
   selection: Selection,
   max_samples: Size = max_window_samples,
   report: fn(Discard) fails E,
+  report_row: fn(Interval, Row) fails E,
 ) {
   require max_samples > 0
   claim never uses tallies.credit except [keep]
@@ -73,6 +77,7 @@ pub fn run<E>(
   }
 
   var all_progress = starting_progress(recording), start: Size = 0
+  var rows = all_progress.map(progress => Row { baseline: progress.baseline })
   max_integrations = max_window_outcomes.ceil_div(max(all_progress.size, 1))
   step = min(max_samples, max_integrations * recording.integration)
 
@@ -94,7 +99,22 @@ pub fn run<E>(
     outcomes = settle_all(all_progress, window, recording, selection)
     all_progress = outcomes.map(outcome => outcome.progress)
     discard_in_order(outcomes.flat_map(outcome => outcome.discards), report)
+    if selection.schedule is some(schedule) {
+      averages.add_window(
+        edit rows,
+        outcomes,
+        window.span,
+        schedule,
+        recording.integration,
+        report_row,
+      )
+    }
+
     start = window.span.end
+  }
+
+  if selection.schedule is some(schedule) {
+    averages.finish(edit rows, start, schedule, recording.integration, report_row)
   }
 }
 

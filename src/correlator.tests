@@ -28,6 +28,18 @@ data Night {
   faults: List<Fault>,
   seed: u8,
   slots: [Slot; 4]? = none,
+  average: Small? = none,
+}
+
+// When the last antenna stopped recording.
+fn Night.end(self) -> Size {
+  var end = 0
+  for antenna in 0..4 {
+    samples = @parts(antenna).size / 2
+    if samples > 0 { end = max(end, @offset(antenna) + samples) }
+  }
+
+  end
 }
 
 fn Night.scans(self) -> List<Span> {
@@ -42,9 +54,9 @@ fn Night.scans(self) -> List<Span> {
 }
 
 fn Night.schedule(self) -> scans.Schedule? {
-  if @scans().is_empty() { return none }
+  if @slots is none { return scans.whole_run(@end(), @size, try @average) }
   rows = @scans().map(span => "source,{span.start},{span.end}\n")
-  scans.parse("source,start,end\n" + rows.reversed().join(""), @size)
+  scans.parse("source,start,end\n" + rows.reversed().join(""), @size, @average)
 }
 
 fn Night.offset(self, antenna: Int) -> Int { @dishes[antenna].lateness % (@size + 1) }
@@ -64,7 +76,7 @@ fn Night.write_streams(self) {
   }
 }
 
-fn Night.run<E>(self, window: Size, report: fn(Discard) fails E) {
+fn Night.run<E>(self, window: Size, report: fn(Discard) fails E) -> List<(Interval, Row)> {
   log = FlagLog.of(@faults.map(fault => Flag {
     antenna: fault.antenna,
     span: Span { start: fault.start, end: fault.start + fault.length },
@@ -72,13 +84,16 @@ fn Night.run<E>(self, window: Size, report: fn(Discard) fails E) {
   }))
 
   selection = Selection { log, schedule: @schedule() }
-  run(stream.open_all(["s0", "s1", "s2", "s3"], @size), selection, window, report)
+  recording = stream.open_all(["s0", "s1", "s2", "s3"], @size)
+  var rows = List<(Interval, Row)>()
+  run(recording, selection, window, report, (interval, row) => rows.push((interval, row)))
+  rows
 }
 
 fn Night.correlate(self, window: Size) -> List<Discard> {
   @write_streams()
   var discards = List<Discard>()
-  @run(window, discard => discards.push(discard))
+  _ = @run(window, discard => discards.push(discard))
   discards
 }
 
@@ -173,6 +188,49 @@ fn Night.expected(self) -> (Snapshot, List<Discard>) {
   (sums, discards)
 }
 
+fn Night.intervals(self) -> List<Interval> {
+  var by_scan = List.filled(4, List<Int>())
+  for integration in 0..250 {
+    if @scan(integration) is some(scan) { by_scan[scan].push(integration) }
+    if @slots is none and @average is not none and integration * @size < @end() {
+      by_scan[0].push(integration)
+    }
+  }
+
+  var intervals = List<Interval>()
+  for scan, integrations in by_scan {
+    for group in integrations.chunks(@average else 250) {
+      intervals.push(Interval { scan, first: group[0], end: group[0] + group.size })
+    }
+  }
+
+  intervals
+}
+
+fn Night.expected_rows(self) -> List<(Interval, Row)> {
+  var rows = List<(Interval, Row)>()
+  for interval in @intervals() {
+    for (lower, upper) in pairs {
+      empty = Row { baseline: Baseline { lower, upper } }
+      var row = empty
+      for integration in interval.first..interval.end {
+        visibility = @visibility(lower, upper, integration)
+        if visibility.weight == 0.0 { continue }
+        if @is_wanted(lower, upper, integration) {
+          row.kept.total += visibility
+          row.kept.integrations += 1
+        } else {
+          row.discarded += 1
+        }
+      }
+
+      if row != empty { rows.push((interval, row)) }
+    }
+  }
+
+  rows
+}
+
 // It has a late start, an early end, and an integration that's flagged on both antennas.
 const stormy = Night {
   size: 4,
@@ -221,6 +279,50 @@ test "an integration that's off scan is discarded once, flagged or not" {
   expect (tallies.snapshot(4), discards) == scanned.expected()
 }
 
+test "the intervals' rows match a slow model's, and add up to the whole run" (
+  night: Night,
+  window: Small,
+) {
+  night.write_streams()
+  rows = night.run(window, _ => {})
+  expect rows == night.expected_rows()
+  if night.schedule() is none { return }
+
+  var sums = List.filled(6, BaselineSum {})
+  for (_, row) in rows {
+    sums[row.baseline.number()].total += row.kept.total
+    sums[row.baseline.number()].integrations += row.kept.integrations
+  }
+
+  expect sums == tallies.snapshot(4).baselines
+}
+
+test "an interval has the same rows wherever the windows end" {
+  night = Night { ..each(stormy, scanned), average: each(1, 2, 9) }
+  night.write_streams()
+  expect night.run(each(1..18), _ => {}) == night.expected_rows()
+}
+
+test "an interval's sum is never rounded" {
+  baseline = Baseline { lower: 0, upper: 1 }
+  visibility = Visibility { real: 6e15, weight: 1.0 }
+  outcome = Outcome {
+    kept: [Kept { integration: 0, visibility }, Kept { integration: 1, visibility }],
+    discards: [],
+    progress: Progress { baseline, shared: Span { start: 0, end: 2 } },
+  }
+
+  var rows: List<Row> = [Row { baseline }]
+  expect averages.add_window(
+    edit rows,
+    [outcome],
+    outcome.progress.shared,
+    scans.whole_run(2, 1, 2),
+    1,
+    (_, _) => {},
+  ) fails tallies.TooLarge { .. }
+}
+
 test "the time before a late start takes no work" {
   size = visibility.max_integration
   for antenna, offset in [0, size - 1, size - 1, size] {
@@ -232,6 +334,7 @@ test "the time before a late start takes no work" {
     Selection { log: FlagLog.of([]) },
     4,
     _ => {},
+    (_, _) => {},
   )
   expect tallies.snapshot(4).baselines.map(sum => (sum.integrations, sum.total.real))
     == [(0, 0.0), (0, 0.0), (2, 2.0), (0, 0.0), (1, 1.0), (1, 1.0)]
@@ -313,12 +416,12 @@ fn solver_sees_whole_integrations(stages: [List<BaselineSum>]) -> Bool {
 // partway through an integration, which some baselines keep and others discard.
 fn publish_stormy(after_discard: fn()) {
   folder = io.Folder.open_to_edit(".")
-  live.Feed { folder, file: "live.json", antennas: 4, interval: 2s }.during(
-    () => stormy.run(5, _ => {
+  live.Feed { folder, file: "live.json", antennas: 4, interval: 2s }.during(() => {
+    _ = stormy.run(5, _ => {
       _ = tasks.sleep(1s)
       after_discard()
     })
-  )
+  })
 }
 
 test "the solver sees whole, unflagged integrations while the run goes on" {

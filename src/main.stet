@@ -94,6 +94,7 @@ fn write_results(recording: Recording, selection: Selection, folder: io.Folder) 
       recording,
       selection,
       discard => add(reports.discard_row(discard, recording.integration)),
+      (_, _) => {},
     )
   })
 
@@ -107,7 +108,7 @@ fn run(options: Options) {
   claim correlator.run.calls.size <= 1
 
   // The correlator's claims are about what it's given, so that has to be what the user asked for.
-  claim before correlator.run(recording, selection, _, _) {
+  claim before correlator.run(recording, selection, _, _, _) {
     recording.integration == options.integration
       and (options.flags is none
         or any flags.parse(_, _) returned parsed { parsed.flags == selection.log.flags })

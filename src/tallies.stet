@@ -10,6 +10,11 @@ import ./visibility { Sum, Visibility }
 // What one baseline has kept so far.
 pub data BaselineSum { total: Visibility = Visibility {}, integrations: Int = 0 }
 
+// Returns the sum with one more integration, or none if that couldn't be held exactly.
+pub fn BaselineSum.checked_add(self, visibility: Visibility) -> BaselineSum? {
+  BaselineSum { total: try @total.checked_add(visibility), integrations: @integrations + 1 }
+}
+
 // All the sums at one instant. `tallies` is by antenna, and `baselines` by baseline number.
 pub data Snapshot { tallies: List<Visibility>, baselines: List<BaselineSum> }
 
@@ -56,8 +61,7 @@ pub fn credit(baseline: Baseline, visibility: Visibility) {
     lower_tally = Accounts.tally(lower).checked_add(visibility) else fail TooLarge { baseline }
     upper_tally = Accounts.tally(upper).checked_add(visibility) else fail TooLarge { baseline }
     before = Accounts.baseline_sum(upper, lower)
-    total = before.total.checked_add(visibility) else fail TooLarge { baseline }
-    sum = BaselineSum { total, integrations: before.integrations + 1 }
+    sum = before.checked_add(visibility) else fail TooLarge { baseline }
 
     Accounts.set_tally(lower, lower_tally)
     Accounts.set_tally(upper, upper_tally)
