@@ -1,16 +1,18 @@
-// correlate --integration SAMPLES [--flags FILE] [--scans FILE] --out FOLDER STREAM...
+// correlate --integration SAMPLES [--flags FILE] [--scans FILE] [--average N] --out FOLDER
+// STREAM...
 import cli
 import error
 import io
 import sockets
 import system
+import ./averages
 import ./baselines { AntennaCount }
 import ./correlator
 import ./flags { FlagLog }
 import ./integrate { Selection }
 import ./live
 import ./reports
-import ./scans { Schedule }
+import ./scans { Average, Schedule }
 import ./stream { Recording }
 import ./tallies { Accounts }
 import ./visibility { IntegrationSize }
@@ -38,6 +40,7 @@ data Options {
   integration: IntegrationSize,  // the number of samples in one integration
   flags: cli.File?,              // the flag log
   scans: cli.File?,              // the list of scans
+  average: Average?,             // the number of integrations in each row of intervals.csv
   out: cli.File,                 // the folder for the results
   interval: Interval = 1s,       // how often to update live.json
   streams: List<cli.File>,       // one file for each antenna, in any order
@@ -47,6 +50,7 @@ Options is cli.Cli {
   integration as "-i --integration SAMPLES",
   flags as "-f --flags FILE",
   scans as "--scans FILE",
+  average as "--average N",
   out as "-o --out FOLDER",
   interval as "--every TIME",
   streams as "STREAM"
@@ -56,6 +60,7 @@ table Output   | file: Str {
   visibilities | "visibilities.csv"
   tallies      | "tallies.csv"
   discards     | "discards.csv"
+  intervals    | "intervals.csv"
   live         | "live.json"
 }
 
@@ -69,10 +74,14 @@ fn read_flags(file: cli.File?, antennas: AntennaCount) -> FlagLog {
   flags.parse(text, antennas) catch e { fail error.other("{path}: {system.unquoted_line("{e}")}") }
 }
 
-fn read_scans(file: cli.File?, size: IntegrationSize) -> Schedule? {
-  path = try file?.path()
+// Returns none if the user asked for neither scans nor intervals.
+fn read_schedule(options: Options, recording: Recording) -> Schedule? {
+  path = options.scans?.path()
+    else return scans.whole_run(recording.end(), options.integration, try options.average)
   text = io.read_text(path)
-  scans.parse(text, size) catch e { fail error.other("{path}: {system.unquoted_line("{e}")}") }
+  scans.parse(text, options.integration, options.average) catch e {
+    fail error.other("{path}: {system.unquoted_line("{e}")}")
+  }
 }
 
 // A run replaces nothing, so a folder never mixes two runs' results, and no input is overwritten.
@@ -86,17 +95,34 @@ fn reserve(folder: io.Folder) -> io.Lock {
   lock
 }
 
-fn write_results(recording: Recording, selection: Selection, folder: io.Folder) {
-  // There may be too many discards to hold in memory, so they're written as they come.
+// There may be too many discards and rows to hold in memory, so they're written as they come.
+fn correlate(
+  recording: Recording,
+  selection: Selection,
+  folder: io.Folder,
+  add_row: fn(scans.Interval, averages.Row) fails io.Error,
+) {
   folder.save_with(Output.discards.file, add => {
     add(reports.discards_header)
     correlator.run(
       recording,
       selection,
       discard => add(reports.discard_row(discard, recording.integration)),
-      (_, _) => {},
+      add_row,
     )
   })
+}
+
+fn write_results(recording: Recording, selection: Selection, folder: io.Folder) {
+  match selection.schedule {
+    some(schedule) => folder.save_with(Output.intervals.file, add => {
+      add(reports.intervals_header)
+      correlate(recording, selection, folder, (interval, row) => {
+        add(reports.interval_row(interval, row, schedule, recording.integration))
+      })
+    })
+    none => correlate(recording, selection, folder, (_, _) => {})
+  }
 
   sums = tallies.snapshot(recording.antennas())
   folder.save(Output.visibilities.file, reports.visibilities(sums))
@@ -113,8 +139,10 @@ fn run(options: Options) {
       and (options.flags is none
         or any flags.parse(_, _) returned parsed { parsed.flags == selection.log.flags })
       and match selection.schedule {
-        some(schedule) => any scans.parse(_, _) returned parsed { parsed.scans == schedule.scans }
-        none => options.scans is none
+        some(schedule) => schedule.average == options.average
+          and (options.scans is none
+            or any scans.parse(_, _, _) returned parsed { parsed.scans == schedule.scans })
+        none => options.scans is none and options.average is none
       }
   }
 
@@ -123,7 +151,7 @@ fn run(options: Options) {
 
   recording = stream.open_all(options.streams.map(file => file.path()), options.integration)
   log = read_flags(options.flags, recording.antennas())
-  selection = Selection { log, schedule: read_scans(options.scans, options.integration) }
+  selection = Selection { log, schedule: read_schedule(options, recording) }
   folder = io.Folder.open_or_create(options.out.path())
   _lock = reserve(folder)
   feed = live.Feed {

@@ -40,7 +40,7 @@ fn read_lines(path: Str) -> List<Text> {
 }
 
 fn results(folder: Str) -> List<Text?> {
-  ["visibilities", "tallies", "discards"].map(name => read_file("{folder}/{name}.csv"))
+  ["visibilities", "tallies", "discards", "intervals"].map(name => read_file("{folder}/{name}.csv"))
 }
 
 fn state(folder: Str) -> Text? {
@@ -102,7 +102,7 @@ test "bad input is refused, and no results are written" with scenarios {
       ("a b damaged", `"damaged": frame 1's checksum is wrong`),
     ] {
       expect run_command("-i 2 -o out {arguments}") == refusal(message)
-      expect results("out") == [none, none, none]
+      expect results("out") == [none, none, none, none]
     }
 
     // Only the damaged frame was found after the run had begun.
@@ -119,6 +119,81 @@ test "what's off scan is discarded, with that reason after any flags'" with scen
 
     expect run_command("-i 2 --scans scans.csv -o unflagged a.bca b.bca") == CommandResult {}
     expect read_lines("unflagged/discards.csv")[1..] == ["3,6,8,0,0,1,off scan"]
+  })
+}
+
+test "each scan is averaged by interval" with scenarios {
+  with_scanned_night(() => {
+    expect run_command("-i 2 -f flags.csv --scans scans.csv --average 2 -o out a.bca b.bca")
+      == CommandResult {}
+    expect read_lines("out/intervals.csv") == [
+      "scan,source,start,end,baseline,lower,upper,real,imaginary,weight,integrations,discarded",
+      "0,3C286,0,4,0,0,1,9.5,2.5,2,1,1",
+      "0,3C286,4,6,0,0,1,11.5,-1.5,2,1,0",
+      "1,Cas A,8,12,0,0,1,10.25,1.25,4,2,0",
+    ]
+    expect read_lines("out/visibilities.csv")[1..] == ["0,0,1,10.375,0.875,8,4"]
+  })
+}
+
+test "with --average alone, the run is one scan" with scenarios {
+  with_scanned_night(() => {
+    expect run_command("-i 2 -f flags.csv --average 4 -o out a.bca b.bca") == CommandResult {}
+    expect read_lines("out/intervals.csv")[1..]
+      == ["0,,0,8,0,0,1,10.5,0.5,4,2,2", "0,,8,14,0,0,1,10.25,1.25,4,2,0"]
+
+    expect run_command("-i 2 -f flags.csv --average 1 -o single a.bca b.bca") == CommandResult {}
+    expect read_lines("single/intervals.csv")[2] == "0,,2,4,0,0,1,,,0,0,1"
+
+    for antenna, path in ["a.bca", "b.bca"] { write_file(path, record(antenna, 1, 2, [])) }
+    expect run_command("-i 2 --average 4 -o silent a.bca b.bca") == CommandResult {}
+    expect read_file("silent/intervals.csv") == reports.intervals_header
+  })
+}
+
+test "with --scans alone, each scan that was reached is one interval" with scenarios {
+  with_scanned_night(() => {
+    write_file(
+      "scans.csv",
+      """
+        source,start,end,note
+        3C286,0,4,
+        "Cas A, north",4,12,clear
+        3C286,100,200,never reached
+        """,
+    )
+    expect run_command("-i 2 --scans scans.csv -o out a.bca b.bca") == CommandResult {}
+    expect read_lines("out/intervals.csv")[1..]
+      == ["0,3C286,0,4,0,0,1,9.25,2.75,4,2,0", `1,"Cas A, north",4,12,0,0,1,11.5,-1.75,8,4,0`]
+  })
+}
+
+test "a quote in a source is doubled" with scenarios {
+  with_scanned_night(() => {
+    write_file("scans.csv", "source,start,end\n" + `"30"" off",0,100`)
+    expect run_command("-i 2 --scans scans.csv -o out a.bca b.bca") == CommandResult {}
+    expect read_lines("out/intervals.csv")[1].starts_with(`0,"30"" off",0,100,0,0,1,`)
+  })
+}
+
+test "a run with neither option writes no intervals, but refuses a folder that has some"
+    with scenarios {
+  with_scanned_night(() => {
+    expect run_command("-i 2 -o plain a.bca b.bca") == CommandResult {}
+    expect read_file("plain/intervals.csv") is none
+
+    write_file("out/intervals.csv", "from another night\n")
+    expect run_command("-i 2 -o out a.bca b.bca")
+      == refusal(`"out/intervals.csv": it already exists`)
+    expect read_file("out/intervals.csv") == "from another night\n"
+  })
+}
+
+test "--average has to be 1 or more" with scenarios {
+  with_scanned_night(() => {
+    ended = run_command("-i 2 --average {each("0", "-1", "1.5")} -o out a.bca b.bca")
+    expect ended.exit_code == 2
+    expect ended.stderr.contains("--average")
   })
 }
 
@@ -157,9 +232,16 @@ test "a wrong command line exits with 2" with scenarios {
 test "an option that's given twice is refused, so no flag log is ignored" with scenarios {
   with_recording(() => {
     write_file("more_flags", "antenna,start,end,reason\n0,0,1,pointing\n")
-    again =
-      each("-f more_flags", "--flags more_flags", "-i 3", "-o other", "--every 2s", "--scans more")
-    ended = run_command("-i 2 -f flags --scans scans -o out --every 1s {again} a b")
+    again = each(
+      "-f more_flags",
+      "--flags more_flags",
+      "-i 3",
+      "-o other",
+      "--every 2s",
+      "--scans more",
+      "--average 3",
+    )
+    ended = run_command("-i 2 -f flags --scans scans --average 1 -o out --every 1s {again} a b")
     expect ended.exit_code == 2
     expect ended.stderr.contains("was given twice")
   })
@@ -204,8 +286,9 @@ test "of two runs that start in one folder, only one goes ahead" with scenarios 
 
 test "whatever fails, each result is whole, and a finished run has them all" with scenarios {
   with_recording(() => {
-    expect run_command("-i 2 -f flags -o expected a b c") == CommandResult {}
-    ended = simulate(() => run_command("-i 2 -f flags -o out a b c"))
+    options = "-i 2 -f flags " + each("", "--scans scans --average 1")
+    expect run_command("{options} -o expected a b c") == CommandResult {}
+    ended = simulate(() => run_command("{options} -o out a b c"))
     for index, file in results("out") { expect file is none or file == results("expected")[index] }
     if ended.exit_code == 0 { expect state("out") == "finished" }
     if state("out") == "finished" { expect results("out") == results("expected") }
@@ -215,12 +298,13 @@ test "whatever fails, each result is whole, and a finished run has them all" wit
 test "a run whose folder is moved stays with it, and leaves what takes its place alone"
     with scenarios {
   with_recording(() => {
-    expect run_command("-i 2 -o expected a b c") == CommandResult {}
+    options = "-i 2 " + each("", "--scans scans")
+    expect run_command("{options} -o expected a b c") == CommandResult {}
     operation = each(1..=max_operations)
     (ended, was_moved) = sim.pause_at_file_operation(
       operation,
       1m,
-      () => run_command("-i 2 -o out a b c"),
+      () => run_command("{options} -o out a b c"),
       _ => {
         if state("out") != "running" { return false }
         main_host().run_function(() => io.rename("out", "moved"))

@@ -1,25 +1,31 @@
 // The text of each file that a run writes.
+import csv
+import ./averages { Row }
 import ./baselines { Baseline }
 import ./integrate { Discard }
-import ./tallies { Snapshot }
+import ./scans { Interval, Schedule }
+import ./tallies { BaselineSum, Snapshot }
 import ./visibility { IntegrationSize }
 
 fn cells(baseline: Baseline) -> Text { "{baseline.number()},{baseline.lower},{baseline.upper}" }
 
 // A baseline that kept nothing has no average, so those cells are empty.
+fn average_cells(sum: BaselineSum) -> Text {
+  average = if sum.integrations == 0 {
+    ","
+  } else {
+    mean = sum.total / sum.total.weight
+    "{mean.real},{mean.imaginary}"
+  }
+
+  (_, _, weight) = sum.total.whole_parts()
+  "{average},{weight},{sum.integrations}"
+}
+
 pub fn visibilities(sums: Snapshot) -> Text {
   var text = "baseline,lower,upper,real,imaginary,weight,integrations\n"
   for baseline in baselines.all(sums.tallies.size) {
-    sum = sums.baselines[baseline.number()]
-    average = if sum.integrations == 0 {
-      ","
-    } else {
-      mean = sum.total / sum.total.weight
-      "{mean.real},{mean.imaginary}"
-    }
-
-    (_, _, weight) = sum.total.whole_parts()
-    text.add("{cells(baseline)},{average},{weight},{sum.integrations}\n")
+    text.add("{cells(baseline)},{average_cells(sums.baselines[baseline.number()])}\n")
   }
 
   text
@@ -42,4 +48,21 @@ pub fn discard_row(discard: Discard, size: IntegrationSize) -> Text {
   var reasons = discard.causes.map(cause => "antenna {cause.antenna} {cause.reason.name}")
   if discard.is_off_scan { reasons.push("off scan") }
   "{discard.integration},{period.start},{period.end},{cells(discard.baseline)},{reasons.join("; ")}\n"
+}
+
+pub const intervals_header =
+  "scan,source,start,end,baseline,lower,upper,real,imaginary,weight,integrations,discarded\n"
+
+pub fn interval_row(
+  interval: Interval,
+  row: Row,
+  schedule: Schedule,
+  size: IntegrationSize,
+) -> Text {
+  var text = ""
+  csv.add_exact_row(edit text, ["{interval.scan}", schedule.scans[interval.scan].source], ',', :lf)
+  _ = text.pop()  // The row goes on, with numbers that need no quotes.
+  text.add(",{interval.first * size},{interval.end * size},{cells(row.baseline)}")
+  text.add(",{average_cells(row.kept)},{row.discarded}\n")
+  text
 }
