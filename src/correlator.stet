@@ -325,7 +325,7 @@ fn discard_in_order<E>(take discards: List<Discard>, report: fn(Discard) fails E
 
 // The claims count the calls of these two functions by baseline and integration.
 fn keep(baseline: Baseline, _integration: Size, visibility: Visibility) {
-  claim before tallies.credit(credited, added) {
+  claim before tallies.credit(credited, added, _) {
     credited == baseline and identical(added, visibility)
   }
 

@@ -1,6 +1,6 @@
 // What several modules' tests share.
 import crc
-import ./tallies { Snapshot }
+import ./tallies { BaselineSum, Snapshot }
 import ./visibility { Visibility }
 
 // Whether each antenna's tally is the sum of the baselines that include it.
@@ -40,4 +40,17 @@ pub fn record(antenna: Int, offset: u64, frame_samples: Int, parts: [Int]) -> Li
   }
 
   file
+}
+
+// Whether each scan's tallies balance, and the scans' sums add up to the whole run's.
+pub fn scans_add_up(whole_run: Snapshot, scans: [Snapshot]) -> Bool {
+  var added = whole_run.baselines.map(_ => BaselineSum {})
+  for scan in scans {
+    for number, sum in scan.baselines {
+      added[number].total += sum.total
+      added[number].integrations += sum.integrations
+    }
+  }
+
+  added == whole_run.baselines and is_balanced(whole_run) and scans.all(scan => is_balanced(scan))
 }

@@ -18,7 +18,7 @@ import ./tallies { Accounts }
 import ./visibility { IntegrationSize }
 
 // Nothing reaches a tally without holding the locks that keep both antennas in step.
-claim never uses Accounts except [tallies.credit, tallies.snapshot]
+claim never uses Accounts except [tallies.credit, tallies.snapshot, tallies.snapshot_with_scans]
 
 // Nothing is credited except by the correlator, whose claims say what it may credit.
 claim never uses tallies.credit except [correlator.run]

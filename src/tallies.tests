@@ -47,3 +47,35 @@ test "a credit that would round changes nothing" with Accounts = new_accounts(4)
   expect credit(baseline, Visibility { ..large, real }) fails TooLarge { .. }
   expect snapshot(4) == before
 }
+
+fn is_balanced_by_scan() -> Bool {
+  (whole_run, scans) = snapshot_with_scans(3)
+  helpers.scans_add_up(whole_run, scans)
+}
+
+test "the scans add up at every step while cores credit and read them"
+    with Accounts = new_accounts(3) {
+  credits = baselines.all(3).flat_map(baseline => [2, 0].map(scan => (baseline, scan)))
+  always(is_balanced_by_scan, () => simulate(only: [], () => {
+    _ = cores.map(credits, ((baseline, scan)) => {
+      credit(baseline, Visibility { real: F64(1 << (baseline.number() + scan)), weight: 1.0 }, scan)
+      expect is_balanced_by_scan()
+    })
+  }))
+
+  expect snapshot_with_scans(3).1.map(sums => sums.tallies.map(tally => tally.real))
+    == [[3.0, 5.0, 6.0], [0.0, 0.0, 0.0], [12.0, 20.0, 24.0]]
+}
+
+test "a credit that would round only its scan, or only the whole run, changes neither"
+    with Accounts = new_accounts(2) {
+  for scan, real in [-6e15, 6e15, 6e15] {
+    credit(pair(0, 1), Visibility { real, weight: 1.0 }, scan)
+  }
+
+  before = snapshot_with_scans(2)
+
+  (scan, real) = each((0, -6e15), (0, 6e15), (3, 6e15))
+  expect credit(pair(0, 1), Visibility { real, weight: 1.0 }, scan) fails TooLarge { .. }
+  expect snapshot_with_scans(2) == before
+}

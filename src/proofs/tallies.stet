@@ -1,38 +1,45 @@
-// The proof that each tally equals the sum of its baselines. The program never runs this.
+// The proof that each tally equals the sum of its baselines, and that the scans add up to the whole
+// run. The program never runs this.
 //
 // A proof knows nothing of a locked value, since another core could change it. So this gives the
-// real `credit` and `snapshot` accounts that nobody else can reach, which is what their atomic
+// real `credit` and snapshots accounts that nobody else can reach, which is what their atomic
 // blocks amount to. That those blocks do keep other cores out is only tested, in tallies.tests.
 part of tallies
 
 type Unshared { accounts: List<Account> }
 
 Unshared is Accounts {
-  fn tally(self, antenna: Int) -> Visibility { @accounts[antenna].tally(antenna) }
-
-  fn set_tally(edit self, antenna: Int, tally: Visibility) {
-    @accounts[antenna].set_tally(antenna, tally)
+  fn tally(self, antenna: Int, scan: Size?) -> Visibility {
+    @accounts[antenna].tally(antenna, scan)
   }
 
-  fn baseline_sum(self, upper: Int, lower: Antenna) -> BaselineSum {
-    @accounts[upper].baseline_sum(upper, lower)
+  fn set_tally(edit self, antenna: Int, scan: Size?, tally: Visibility) {
+    @accounts[antenna].set_tally(antenna, scan, tally)
   }
 
-  fn set_baseline_sum(edit self, upper: Int, lower: Antenna, sum: BaselineSum) {
-    @accounts[upper].set_baseline_sum(upper, lower, sum)
+  fn baseline_sum(self, upper: Int, scan: Size?, lower: Antenna) -> BaselineSum {
+    @accounts[upper].baseline_sum(upper, scan, lower)
   }
+
+  fn set_baseline_sum(edit self, upper: Int, scan: Size?, lower: Antenna, sum: BaselineSum) {
+    @accounts[upper].set_baseline_sum(upper, scan, lower, sum)
+  }
+
+  fn scans_reached(self, antenna: Int) -> Size { @accounts[antenna].scans_reached(antenna) }
 }
 
-// The accounts at any time when no `credit` is partway through.
-type Ledger { unshared: Unshared }
+// The accounts at any time when no `credit` is partway through. `scans` is how many scans the run
+// has, or 0 if it has no schedule.
+type Ledger { unshared: Unshared, scans: Size }
   claim is_well_formed(@unshared.accounts)
   claim tallies_match_baselines(@unshared.accounts)
+  claim if @scans > 0 { scans_add_up(@unshared.accounts, @scans) }
 
-fn Ledger.new(antennas: AntennaCount) -> Ledger {
-  claim result.antennas() == antennas
+fn Ledger.new(antennas: AntennaCount, scans: Size) -> Ledger {
+  claim result.antennas() == antennas and result.scans == scans
   claim every baseline: Baseline {
-    if baseline.upper < antennas {
-      result.total(baseline) == Sum {} and result.integrations(baseline) == 0
+    every scan: Size? {
+      result.total(baseline, scan) == Sum {} and result.integrations(baseline, scan) == 0
     }
   }
 
@@ -40,161 +47,309 @@ fn Ledger.new(antennas: AntennaCount) -> Ledger {
   prove Visibility {}.sum() == Sum {} and Visibility {}.is_whole()
 
   prove every antenna in 0..antennas {
-    accounts[antenna].tally.sum() == sum_of_baselines(accounts, antenna, antennas)
+    every scan: Size? {
+      sum_of_baselines(accounts, antenna, scan, antennas) == Sum {}
+    }
   } by {
-    starts_at_zero(accounts, antenna, antennas)
+    starts_at_zero(accounts, antenna, scan, antennas)
   }
 
-  Ledger { unshared: Unshared { accounts } }
+  prove every place: Place { sum_of_scans(accounts, place, scans) == Sum {} } by {
+    scans_start_at_zero(accounts, place, scans)
+  }
+
+  Ledger { unshared: Unshared { accounts }, scans }
 }
 
-fn Ledger.credit(edit self, baseline: Baseline, visibility: Visibility) {
+fn Ledger.credit(edit self, baseline: Baseline, visibility: Visibility, scan: Size?) {
   proved require baseline.upper < @antennas(), visibility.is_whole()
-  claim @antennas() == (old self).antennas()
-
-  // The baseline gains exactly this integration, and no other baseline changes.
-  claim if succeeds {
-    @total(baseline) == (old self).total(baseline).plus(visibility.sum())
-      and @integrations(baseline) == (old self).integrations(baseline) + 1
+  proved require match scan {
+    some(number) => number < @scans
+    none => @scans == 0
   }
 
+  claim @antennas() == (old self).antennas() and @scans == old @scans
+
+  // The baseline gains exactly this integration, in the whole run and in the scan. No other
+  // baseline or scan changes.
   claim every other: Baseline {
-    if other != baseline and other.upper < @antennas() {
-      @total(other) == (old self).total(other)
-        and @integrations(other) == (old self).integrations(other)
+    every part: Size? {
+      if succeeds and other == baseline and (part is none or part == scan) {
+        @total(other, part) == (old self).total(other, part).plus(visibility.sum())
+          and @integrations(other, part) == (old self).integrations(other, part) + 1
+      } else {
+        @total(other, part) == (old self).total(other, part)
+          and @integrations(other, part) == (old self).integrations(other, part)
+      }
     }
   }
 
   // It's refused only if a sum wouldn't fit, and then nothing changes.
   claim succeeds
-    == ((old self).total(baseline).plus(visibility.sum()).fits()
-      and (old self).tally(baseline.lower).plus(visibility.sum()).fits()
-      and (old self).tally(baseline.upper).plus(visibility.sum()).fits())
+    == ((old self).has_room(baseline, none, visibility.sum())
+      and (old self).has_room(baseline, scan, visibility.sum()))
   claim if fails { identical(self, old self) }
 
   spec before = @unshared.accounts
-  with Accounts = edit @unshared { credit(baseline, visibility) }
+  with Accounts = edit @unshared { credit(baseline, visibility, scan) }
   spec after = @unshared.accounts
-  prove every antenna in 0..after.size {
-    after[antenna].tally.sum() == sum_of_baselines(after, antenna, after.size)
-  } by {
-    one_baseline_grew(before, after, baseline, visibility.sum(), antenna, after.size)
+  proof stays_balanced(before, after, baseline, scan, visibility.sum())
+  proof if scan is some(number) {
+    scans_still_add_up(before, after, baseline, number, visibility.sum(), @scans)
   }
 }
 
 // Whoever reads the sums gets the ledger's own, each in its right place.
 fn Ledger.snapshot(self) -> Snapshot {
-  claim result.tallies.size == @antennas()
-  claim every antenna, tally in result.tallies { tally.holds(@tally(antenna)) }
-  claim every baseline: Baseline {
-    if baseline.upper < @antennas() {
-      result.baselines.get(baseline.number()) is some(sum)
-        and sum.total.holds(@total(baseline))
-        and sum.integrations == @integrations(baseline)
+  claim @is_shown_by(result, none)
+
+  var unshared = copy @unshared
+  antennas = unshared.accounts.size
+  proof each_has_its_number(antennas)
+  with Accounts = edit unshared { snapshot(antennas) }
+}
+
+fn Ledger.snapshot_with_scans(self) -> (Snapshot, List<Snapshot>) {
+  claim @is_shown_by(result.0, none)
+  claim every scan, sums in result.1 { @is_shown_by(sums, scan) }
+
+  // A scan that's left out has nothing.
+  claim every scan: Size {
+    every place: Place {
+      if scan >= result.1.size { amount(@unshared.accounts, place, scan) == Sum {} }
     }
   }
 
   var unshared = copy @unshared
   antennas = unshared.accounts.size
-  sums = with Accounts = edit unshared { snapshot(antennas) }
+  proof each_has_its_number(antennas)
+  with Accounts = edit unshared { snapshot_with_scans(antennas) }
+}
 
-  prove every baseline: Baseline {
-    if baseline.upper < antennas {
-      sums.baselines.get(baseline.number()) is some(sum)
-        and identical(sum, @unshared.accounts[baseline.upper].sums[baseline.lower])
+spec fn Ledger.is_shown_by(self, sums: Snapshot, scan: Size?) -> Bool {
+  sums.tallies.size == @antennas()
+    and (every antenna, tally in sums.tallies { tally.holds(@tally(antenna, scan)) })
+    and every baseline: Baseline {
+      if baseline.upper < @antennas() {
+        sums.baselines.get(baseline.number()) is some(sum)
+          and sum.total.holds(@total(baseline, scan))
+          and sum.integrations == @integrations(baseline, scan)
+      }
     }
-  } by {
-    baselines.no_pair_is_left_out(baseline, antennas)
-  }
+}
 
-  sums
+spec fn Ledger.has_room(self, baseline: Baseline, scan: Size?, added: Sum) -> Bool {
+  @total(baseline, scan).plus(added).fits()
+    and @tally(baseline.lower, scan).plus(added).fits()
+    and @tally(baseline.upper, scan).plus(added).fits()
 }
 
 spec fn Ledger.antennas(self) -> Int { @unshared.accounts.size }
 
-spec fn Ledger.tally(self, antenna: Int) -> Sum {
-  require 0 <= antenna < @antennas()
-
-  @unshared.accounts[antenna].tally.sum()
+spec fn Ledger.tally(self, antenna: Int, scan: Size?) -> Sum {
+  tally_in(@unshared.accounts, antenna, scan).sum()
 }
 
-spec fn Ledger.total(self, baseline: Baseline) -> Sum {
-  require baseline.upper < @antennas()
-
-  @unshared.accounts[baseline.upper].sums[baseline.lower].total.sum()
+spec fn Ledger.total(self, baseline: Baseline, scan: Size?) -> Sum {
+  between(@unshared.accounts, baseline.lower, baseline.upper, scan).total.sum()
 }
 
-spec fn Ledger.integrations(self, baseline: Baseline) -> Int {
-  require baseline.upper < @antennas()
+spec fn Ledger.integrations(self, baseline: Baseline, scan: Size?) -> Int {
+  between(@unshared.accounts, baseline.lower, baseline.upper, scan).integrations
+}
 
-  @unshared.accounts[baseline.upper].sums[baseline.lower].integrations
+spec fn tally_in(accounts: [Account], antenna: Int, scan: Size?) -> Visibility {
+  accounts.get(antenna)?.pages.get(page_of(scan))?.tally else Visibility {}
+}
+
+spec fn between(accounts: [Account], first: Int, second: Int, scan: Size?) -> BaselineSum {
+  if first == second { return BaselineSum {} }
+  accounts.get(max(first, second))?.pages.get(page_of(scan))?.sums.get(min(first, second))
+    else BaselineSum {}
 }
 
 spec fn is_well_formed(accounts: [Account]) -> Bool {
-  accounts.size <= baselines.max_antennas and every antenna, account in accounts {
-    account.tally.is_whole()
-      and account.sums.size == antenna
-      and every sum in account.sums { sum.total.is_whole() }
+  accounts.size <= baselines.max_antennas and every scan: Size? {
+    every antenna in 0..accounts.size {
+      tally_in(accounts, antenna, scan).is_whole()
+        and every lower in 0..antenna { between(accounts, lower, antenna, scan).total.is_whole() }
+    }
   }
 }
 
 spec fn tallies_match_baselines(accounts: [Account]) -> Bool {
-  every antenna, account in accounts {
-    account.tally.sum() == sum_of_baselines(accounts, antenna, accounts.size)
+  every antenna in 0..accounts.size {
+    every scan: Size? {
+      tally_in(accounts, antenna, scan).sum()
+        == sum_of_baselines(accounts, antenna, scan, accounts.size)
+    }
   }
 }
 
 // The sum of the baselines that join this antenna to any of the first `others`.
-spec fn sum_of_baselines(accounts: [Account], antenna: Int, others: Int) -> Sum {
+spec fn sum_of_baselines(accounts: [Account], antenna: Int, scan: Size?, others: Int) -> Sum {
   decreases others
 
   if others <= 0 { return Sum {} }
-  sum_of_baselines(accounts, antenna, others - 1).plus(between(accounts, antenna, others - 1))
+  sum_of_baselines(accounts, antenna, scan, others - 1)
+    .plus(between(accounts, antenna, others - 1, scan).total.sum())
 }
 
-spec fn between(accounts: [Account], first: Int, second: Int) -> Sum {
-  account = accounts.get(max(first, second)) else return Sum {}
-  sum = account.sums.get(min(first, second)) else return Sum {}
-  sum.total.sum()
+// One of the sums that the whole run and each scan have.
+type Place = tally(Antenna) | total(Baseline)
+
+spec fn amount(accounts: [Account], place: Place, scan: Size?) -> Sum {
+  match place {
+    :tally(antenna) => tally_in(accounts, antenna, scan).sum()
+    :total(baseline) => between(accounts, baseline.lower, baseline.upper, scan).total.sum()
+  }
 }
 
-proof fn starts_at_zero(accounts: [Account], antenna: Int, others: Int) {
-  require every other in 0..others { between(accounts, antenna, other) == Sum {} }
+spec fn scans_add_up(accounts: [Account], scans: Size) -> Bool {
+  every place: Place {
+    amount(accounts, place, none) == sum_of_scans(accounts, place, scans)
+  }
+}
+
+spec fn sum_of_scans(accounts: [Account], place: Place, scans: Size) -> Sum {
+  decreases scans
+
+  if scans == 0 { return Sum {} }
+  sum_of_scans(accounts, place, scans - 1).plus(amount(accounts, place, scans - 1))
+}
+
+proof fn each_has_its_number(antennas: AntennaCount) {
+  claim every baseline: Baseline {
+    if baseline.upper < antennas { baselines.all(antennas).get(baseline.number()) == baseline }
+  } by {
+    baselines.no_pair_is_left_out(baseline, antennas)
+  }
+}
+
+proof fn starts_at_zero(accounts: [Account], antenna: Int, scan: Size?, others: Int) {
+  require every other in 0..others {
+    between(accounts, antenna, other, scan).total.sum() == Sum {}
+  }
+
   decreases others
-  claim sum_of_baselines(accounts, antenna, others) == Sum {}
+  claim sum_of_baselines(accounts, antenna, scan, others) == Sum {}
 
-  if others > 0 { starts_at_zero(accounts, antenna, others - 1) }
+  if others > 0 { starts_at_zero(accounts, antenna, scan, others - 1) }
+}
+
+proof fn scans_start_at_zero(accounts: [Account], place: Place, scans: Size) {
+  require every scan in 0..scans { amount(accounts, place, scan) == Sum {} }
+  decreases scans
+  claim sum_of_scans(accounts, place, scans) == Sum {}
+
+  if scans > 0 { scans_start_at_zero(accounts, place, scans - 1) }
+}
+
+// Whether a credit is all that has changed.
+spec fn was_credited(
+  before: [Account],
+  after: [Account],
+  baseline: Baseline,
+  scan: Size?,
+  added: Sum,
+) -> Bool {
+  after.size == before.size and baseline.upper < before.size and every place: Place {
+    every part: Size? {
+      amount(after, place, part) == amount(before, place, part).plus(
+        if is_place_of(place, baseline) and (part is none or part == scan) { added } else { Sum {} }
+      )
+    }
+  }
+}
+
+spec fn is_place_of(place: Place, baseline: Baseline) -> Bool {
+  match place {
+    :tally(antenna) => antenna == baseline.lower or antenna == baseline.upper
+    :total(other) => other == baseline
+  }
+}
+
+proof fn stays_balanced(
+  before: [Account],
+  after: [Account],
+  baseline: Baseline,
+  scan: Size?,
+  added: Sum,
+) {
+  require before.size <= baselines.max_antennas, tallies_match_baselines(before)
+  require was_credited(before, after, baseline, scan, added)
+  claim tallies_match_baselines(after)
+
+  prove every antenna in 0..after.size {
+    every part: Size? {
+      amount(after, :tally(antenna), part) == sum_of_baselines(after, antenna, part, after.size)
+    }
+  } by {
+    one_baseline_grew(before, after, baseline, scan, added, antenna, part, after.size)
+  }
 }
 
 proof fn one_baseline_grew(
   before: [Account],
   after: [Account],
   baseline: Baseline,
+  scan: Size?,
   added: Sum,
-  antenna: Int,
-  others: Int,
+  antenna: Antenna,
+  part: Size?,
+  others: AntennaCount,
 ) {
-  require every other in 0..others {
-    between(after, antenna, other) == between(before, antenna, other).plus(
-      if min(antenna, other) == baseline.lower and max(antenna, other) == baseline.upper {
+  require was_credited(before, after, baseline, scan, added)
+  decreases others
+  claim sum_of_baselines(after, antenna, part, others)
+    == sum_of_baselines(before, antenna, part, others).plus(
+      if (part is none or part == scan)
+          and ((antenna == baseline.lower and baseline.upper < others)
+            or (antenna == baseline.upper and baseline.lower < others)) {
         added
       } else {
         Sum {}
       }
     )
-  }
-
-  decreases others
-  claim sum_of_baselines(after, antenna, others) == sum_of_baselines(before, antenna, others).plus(
-    if (antenna == baseline.lower and baseline.upper < others)
-        or (antenna == baseline.upper and baseline.lower < others) {
-      added
-    } else {
-      Sum {}
-    }
-  )
 
   if others > 0 {
-    one_baseline_grew(before, after, baseline, added, antenna, others - 1)
+    one_baseline_grew(before, after, baseline, scan, added, antenna, part, others - 1)
+  }
+}
+
+proof fn scans_still_add_up(
+  before: [Account],
+  after: [Account],
+  baseline: Baseline,
+  scan: Size,
+  added: Sum,
+  scans: Size,
+) {
+  require scan < scans,
+    scans_add_up(before, scans),
+    was_credited(before, after, baseline, scan, added)
+  claim every place: Place {
+    amount(after, place, none) == sum_of_scans(after, place, scans)
+  } by {
+    one_scan_grew(before, after, baseline, scan, added, place, scans)
+  }
+}
+
+proof fn one_scan_grew(
+  before: [Account],
+  after: [Account],
+  baseline: Baseline,
+  scan: Size,
+  added: Sum,
+  place: Place,
+  scans: Size,
+) {
+  require was_credited(before, after, baseline, scan, added)
+  decreases scans
+  claim sum_of_scans(after, place, scans) == sum_of_scans(before, place, scans)
+    .plus(if is_place_of(place, baseline) and scan < scans { added } else { Sum {} })
+
+  if scans > 0 {
+    one_scan_grew(before, after, baseline, scan, added, place, scans - 1)
   }
 }
