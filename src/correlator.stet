@@ -40,17 +40,22 @@ pub fn run<E>(
   claim never uses tallies.credit except [keep]
 
   // Even in a run that goes on to fail, nothing that's flagged or off scan is ever credited.
-  claim before keep(baseline, integration, _) {
+  claim before keep(baseline, integration, _, _) {
     should_keep(recording, selection, baseline, integration)
   }
 
   // Each credit is one whole integration of what the baseline's two files hold.
-  claim before keep(baseline, integration, visibility) {
+  claim before keep(baseline, integration, visibility, _) {
     every signals: Signals {
       if recorded(recording, baseline, signals) {
         visibility.holds(signals.integration(integration, recording.integration))
       }
     }
+  }
+
+  // Each credit goes to the scan that holds its integration.
+  claim before keep(_, integration, _, scan) {
+    is_scan_of(scan, selection, integration, recording.integration)
   }
 
   // Each discard has all of its reasons, once each.
@@ -138,6 +143,11 @@ spec fn should_discard(
     and is_excluded(selection, baseline, integration, recording.integration)
 }
 
+spec fn is_scan_of(scan: Size?, selection: Selection, integration: Int, size: Int) -> Bool {
+  schedule = selection.schedule else return scan is none
+  scan is some(number) and schedule.scans.get(number) is some(own) and own.holds(integration, size)
+}
+
 spec fn recorded(recording: Recording, baseline: Baseline, signals: Signals) -> Bool {
   baseline.upper < recording.streams.size
     and recording.streams[baseline.lower].recorded(signals.lower)
@@ -222,17 +232,21 @@ fn settle_all(
   selection: Selection,
 ) -> List<Outcome> {
   proved require follows_each_baseline(all_progress, recording)
-  claim before keep(baseline, integration, _) {
+  claim before keep(baseline, integration, _, _) {
     should_keep(recording, selection, baseline, integration)
   }
 
-  claim before keep(baseline, integration, visibility) {
+  claim before keep(baseline, integration, visibility, _) {
     any progress in all_progress {
       progress.baseline == baseline
         and is_whole_integration(
           visibility, integration, progress, window, recording.integration, selection,
         )
     }
+  }
+
+  claim before keep(_, integration, _, scan) {
+    is_scan_of(scan, selection, integration, recording.integration)
   }
 
   claim if succeeds {
@@ -273,11 +287,13 @@ fn settle(
   selection: Selection,
 ) -> Outcome {
   claim if succeeds { is_outcome_of(result, progress, window, size, selection) }
-  claim before keep(baseline, integration, visibility) {
+  claim before keep(baseline, integration, visibility, _) {
     baseline == progress.baseline
       and is_kept_in(window.span, progress, integration, size, selection)
       and is_whole_integration(visibility, integration, progress, window, size, selection)
   }
+
+  claim before keep(_, integration, _, scan) { is_scan_of(scan, selection, integration, size) }
 
   claim if succeeds {
     every baseline: Baseline {
@@ -297,7 +313,8 @@ fn settle(
   for at, kept in outcome.kept {
     invariant has_kept(progress.baseline, outcome.kept[..at])
 
-    keep(progress.baseline, kept.integration, kept.visibility)
+    scan = selection.schedule?.scan_of(integrate.period(kept.integration, size))
+    keep(progress.baseline, kept.integration, kept.visibility, scan)
   }
 
   outcome
@@ -324,15 +341,15 @@ fn discard_in_order<E>(take discards: List<Discard>, report: fn(Discard) fails E
 }
 
 // The claims count the calls of these two functions by baseline and integration.
-fn keep(baseline: Baseline, _integration: Size, visibility: Visibility) {
-  claim before tallies.credit(credited, added, _) {
-    credited == baseline and identical(added, visibility)
+fn keep(baseline: Baseline, _integration: Size, visibility: Visibility, scan: Size?) {
+  claim before tallies.credit(credited, added, own) {
+    credited == baseline and identical(added, visibility) and own == scan
   }
 
   claim tallies.credit.calls.size == 1
   claim if succeeds { tallies.credit returned _ }
 
-  tallies.credit(baseline, visibility)
+  tallies.credit(baseline, visibility, scan)
 }
 
 fn discard<E>(

@@ -279,7 +279,22 @@ test "an integration that's off scan is discarded once, flagged or not" {
   expect (tallies.snapshot(4), discards) == scanned.expected()
 }
 
-test "the intervals' rows match a slow model's, and add up to the whole run" (
+fn add_up(rows: [(Interval, Row)]) -> List<BaselineSum> {
+  var sums = List.filled(6, BaselineSum {})
+  for (_, row) in rows {
+    sums[row.baseline.number()].total += row.kept.total
+    sums[row.baseline.number()].integrations += row.kept.integrations
+  }
+
+  sums
+}
+
+fn scans_add_up() -> Bool {
+  (whole_run, by_scan) = tallies.snapshot_with_scans(4)
+  helpers.scans_add_up(whole_run, by_scan)
+}
+
+test "the rows match a slow model's, and add up to their scans and to the whole run" (
   night: Night,
   window: Small,
 ) {
@@ -288,13 +303,12 @@ test "the intervals' rows match a slow model's, and add up to the whole run" (
   expect rows == night.expected_rows()
   if night.schedule() is none { return }
 
-  var sums = List.filled(6, BaselineSum {})
-  for (_, row) in rows {
-    sums[row.baseline.number()].total += row.kept.total
-    sums[row.baseline.number()].integrations += row.kept.integrations
+  expect add_up(rows) == tallies.snapshot(4).baselines
+  for scan, own in tallies.snapshot_with_scans(4).1 {
+    expect own.baselines == add_up(rows.filter(((interval, _)) => interval.scan == scan))
   }
 
-  expect sums == tallies.snapshot(4).baselines
+  expect scans_add_up()
 }
 
 test "an interval has the same rows wherever the windows end" {
@@ -366,6 +380,19 @@ test "whatever fails, the sums are sound, and a run that succeeds is complete" {
     () => simulate(() => {
       discards = stormy.correlate(6) catch _ { return }
       expect (tallies.snapshot(4), discards) == stormy.expected()
+    }),
+  )
+}
+
+test "whatever fails, the scans add up at every step, and a run that succeeds has every row" {
+  night = Night { ..scanned, average: 2 }
+  stages = night.stages()
+  night.write_streams()
+  always(
+    () => is_sound(stages) and scans_add_up(),
+    () => simulate(() => {
+      rows = night.run(5, _ => {}) catch _ { return }
+      expect rows == night.expected_rows()
     }),
   )
 }

@@ -240,9 +240,8 @@ pub spec fn is_excluded(
 
 // Whether there are scans, and none of them holds the integration's whole period.
 pub spec fn is_in_no_scan(selection: Selection, integration: Int, size: Int) -> Bool {
-  selection.schedule is some(schedule) and not any scan in schedule.scans {
-    scan.span.start <= integration * size and (integration + 1) * size <= scan.span.end
-  }
+  selection.schedule is some(schedule)
+    and not any scan in schedule.scans { scan.holds(integration, size) }
 }
 
 pub spec fn has_its_reasons(discard: Discard, selection: Selection, size: Int) -> Bool {

@@ -6,42 +6,83 @@ import io
 import json { Json }
 import tasks
 import ./baselines { AntennaCount }
+import ./scans { Scan }
 import ./tallies { Snapshot }
 
 pub type State = running | finished | failed
 
 data Tally { antenna: Int, real: Int, imaginary: Int, weight: Int }
 data BaselineSum { baseline: Int, lower: Int, upper: Int, real: Int, imaginary: Int, weight: Int }
-data Contents { state: State, tallies: List<Tally>, baselines: List<BaselineSum> }
 
 pub State is Json
-Contents is Json
+Tally is Json
+BaselineSum is Json
 
-fn encode(state: State, sums: Snapshot) -> Text {
-  json.encode(Contents {
-    state,
-    tallies: List.filled_by(sums.tallies.size, antenna => {
-      (real, imaginary, weight) = sums.tallies[antenna].whole_parts()
-      Tally { antenna, real, imaginary, weight }
-    }),
-    baselines: baselines.all(sums.tallies.size).map(pair => {
-      (real, imaginary, weight) = sums.baselines[pair.number()].total.whole_parts()
-      BaselineSum {
-        baseline: pair.number(),
-        lower: pair.lower,
-        upper: pair.upper,
-        real,
-        imaginary,
-        weight,
-      }
-    }),
-  })
+// Adds `tallies` and `baselines` to the object that's being written.
+fn add_sums(edit out: json.Encoder, sums: Snapshot) {
+  out.add_name("tallies")
+  out.open_list()
+  for antenna, tally in sums.tallies {
+    (real, imaginary, weight) = tally.whole_parts()
+    out.add_value(Tally { antenna, real, imaginary, weight }, json.encode_to<Tally>)
+  }
+
+  out.close_list()
+  out.add_name("baselines")
+  out.open_list()
+  for baseline, pair in baselines.all(sums.tallies.size) {
+    (real, imaginary, weight) = sums.baselines[baseline].total.whole_parts()
+    sum = BaselineSum { baseline, lower: pair.lower, upper: pair.upper, real, imaginary, weight }
+    out.add_value(sum, json.encode_to<BaselineSum>)
+  }
+
+  out.close_list()
 }
 
-pub data Feed { folder: read io.Folder, file: Str, antennas: AntennaCount, interval: Duration }
+// A night's scans make a large text, so it's passed to `add` a scan at a time.
+fn add_scans(
+  edit out: json.Encoder,
+  scans: [Scan],
+  by_scan: [Snapshot],
+  add: fn([u8]) fails io.Error,
+) {
+  out.add_name("scans")
+  out.open_list()
+  for scan, sums in by_scan {
+    if sums.baselines.all(sum => sum.integrations == 0) { continue }
+    out.open_object()
+    out.add_name("scan")
+    out.add_int(scan)
+    out.add_name("source")
+    out.add_text(scans[scan].source)
+    add_sums(edit out, sums)
+    out.close_object()
+    add(out.take_written())
+  }
+
+  out.close_list()
+}
+
+pub data Feed {
+  folder: read io.Folder,
+  file: Str,
+  antennas: AntennaCount,
+  interval: Duration,
+  scans: [Scan]? = none,  // the scans to list, if there are any
+}
 
 fn Feed.publish(self, state: State) {
-  @folder.save(@file, encode(state, tallies.snapshot(@antennas)))
+  (whole_run, by_scan) = tallies.snapshot_with_scans(@antennas)
+  @folder.save_with(@file, add => {
+    var out = json.Encoder.new()
+    out.open_object()
+    out.add_name("state")
+    out.add_value(state, json.encode_to<State>)
+    add_sums(edit out, whole_run)
+    if @scans is some(scans) { add_scans(edit out, scans, by_scan, add) }
+    out.close_object()
+    add(out.finish())
+  })
 }
 
 fn Feed.publish_until_canceled(self) {

@@ -1,12 +1,24 @@
 import system { FakeDisk }
+import ./spans { Span }
 import ./tallies { Accounts, new_accounts }
 import ./visibility { Visibility }
 
 with Fs, Disk, FileInfo, FileControl = FakeDisk.new(), Accounts = new_accounts(3)
 
-fn with_feed<E>(work: fn() fails E) {
+data ScanContents { scan: Int, source: Text, tallies: List<Tally>, baselines: List<BaselineSum> }
+
+data Contents {
+  state: State,
+  tallies: List<Tally>,
+  baselines: List<BaselineSum>,
+  scans: List<ScanContents>?,
+}
+
+Contents is Json
+
+fn with_feed<E>(scans: [Scan]? = none, work: fn() fails E) {
   folder = io.Folder.open_to_edit(".")
-  Feed { folder, file: "live.json", antennas: 3, interval: 1s }.during(work)
+  Feed { folder, file: "live.json", antennas: 3, interval: 1s, scans }.during(work)
 }
 
 fn published() -> Contents? {
@@ -16,8 +28,12 @@ fn published() -> Contents? {
 fn solver_sees_a_balance() -> Bool {
   if not Fs.files.has("live.json") { return true }
   seen = published() else return false
-  seen.tallies.all(tally => {
-    own = seen.baselines.filter(sum => sum.lower == tally.antenna or sum.upper == tally.antenna)
+  is_balanced(seen.tallies, seen.baselines)
+}
+
+fn is_balanced(antennas: [Tally], sums: [BaselineSum]) -> Bool {
+  antennas.all(tally => {
+    own = sums.filter(sum => sum.lower == tally.antenna or sum.upper == tally.antenna)
     (tally.real, tally.imaginary, tally.weight)
       == (own.sum(sum => sum.real), own.sum(sum => sum.imaginary), own.sum(sum => sum.weight))
   })
@@ -63,4 +79,49 @@ test "the solver is told when the run is canceled" {
 
   expect published()?.state == State.failed
   expect published()?.tallies.map(tally => tally.real) == [10, 10, 10]
+}
+
+const four_scans = List.filled_by(4, number => Scan {
+  source: "source \"{number}\"",
+  span: Span { start: number, end: number + 1 },
+})
+
+// Scan 1 keeps nothing, and scan 3 is never reached.
+fn credit_scans_slowly() {
+  tasks.each_index(3, number => {
+    for scan in [0, 2] {
+      _ = tasks.sleep(1s * (number + 1))
+      visibility = Visibility { real: F64(scan + 1), imaginary: -2.0, weight: 1.0 }
+      tallies.credit(baselines.all(3)[number], visibility, scan)
+    }
+  })
+}
+
+test "the solver sees the scans that have kept anything so far" {
+  with_feed(four_scans, () => {
+    expect published()?.scans?.size == 0
+    credit_scans_slowly()
+  })
+
+  expect published()?.scans?.map(each => (each.scan, each.source, each.tallies[0].real))
+    == [(0, `source "0"`, 2), (2, `source "2"`, 6)]
+}
+
+fn solver_sees_scans_add_up() -> Bool {
+  if not Fs.files.has("live.json") { return true }
+  seen = published() else return false
+  scans = seen.scans else return false
+  solver_sees_a_balance()
+    and scans.all(scan => is_balanced(scan.tallies, scan.baselines))
+    and every number, whole in seen.baselines {
+      own = scans.map(scan => scan.baselines[number])
+      (whole.real, whole.imaginary, whole.weight)
+        == (own.sum(sum => sum.real), own.sum(sum => sum.imaginary), own.sum(sum => sum.weight))
+    }
+}
+
+test "whatever fails, each scan that the solver sees balances, and they add up to the whole run" {
+  always(solver_sees_scans_add_up, () => simulate(() => {
+    with_feed(four_scans, credit_scans_slowly) catch _ {}
+  }))
 }

@@ -159,6 +159,7 @@ fn run(options: Options) {
     file: Output.live.file,
     antennas: recording.antennas(),
     interval: options.interval,
+    scans: if options.scans is none { none } else { selection.schedule?.scans },
   }
 
   with Accounts = tallies.new_accounts(recording.antennas()) {

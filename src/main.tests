@@ -47,6 +47,19 @@ fn state(folder: Str) -> Text? {
   copy json.parse(try read_file("{folder}/live.json")).at("state").text()
 }
 
+// The sums in live.json, for an array with one baseline.
+fn two_antennas(real: Int, imaginary: Int, weight: Int) -> Text {
+  parts = "\"real\":{real},\"imaginary\":{imaginary},\"weight\":{weight}"
+  `"tallies":[{"antenna":0,`
+    + parts
+    + `},{"antenna":1,`
+    + parts
+    + `}],`
+    + `"baselines":[{"baseline":0,"lower":0,"upper":1,`
+    + parts
+    + `}]`
+}
+
 // More file operations than a run makes on the recording above.
 const max_operations = 100
 
@@ -263,6 +276,26 @@ test "the solver's file ends with the final sums" with scenarios {
       == `{"state":"finished","tallies":[{"antenna":0,"real":0,"imaginary":-12,"weight":6},`
         + `{"antenna":1,"real":0,"imaginary":-12,"weight":6}],"baselines":`
         + `[{"baseline":0,"lower":0,"upper":1,"real":0,"imaginary":-12,"weight":6}]}`
+  })
+}
+
+test "with --scans, and only then, the solver's file has each scan's sums" with scenarios {
+  with_scanned_night(() => {
+    expect run_command("-i 2 -f flags.csv --scans scans.csv --average 2 -o out a.bca b.bca")
+      == CommandResult {}
+    expect read_file("out/live.json")
+      == `{"state":"finished",`
+        + two_antennas(83, 7, 8)
+        + `,"scans":[`
+        + `{"scan":0,"source":"3C286",`
+        + two_antennas(42, 2, 4)
+        + `},`
+        + `{"scan":1,"source":"Cas A",`
+        + two_antennas(41, 5, 4)
+        + `}]}`
+
+    expect run_command("-i 2 -f flags.csv --average 4 -o averaged a.bca b.bca") == CommandResult {}
+    expect read_file("averaged/live.json") == `{"state":"finished",` + two_antennas(83, 7, 8) + `}`
   })
 }
 

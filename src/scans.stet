@@ -5,6 +5,11 @@ import ./visibility { IntegrationSize }
 
 pub data Scan { source: Text, span: Span }
 
+// Whether the integration's whole period lies inside the scan.
+pub spec fn Scan.holds(self, integration: Int, size: Int) -> Bool {
+  @span.start <= integration * size and (integration + 1) * size <= @span.end
+}
+
 // The number of integrations that are averaged together.
 pub type Average = Int where it >= 1
 
