@@ -82,7 +82,11 @@ pub fn run<E>(
   }
 
   var all_progress = starting_progress(recording), start: Size = 0
-  var rows = all_progress.map(progress => Row { baseline: progress.baseline })
+  var rows = List<Row>()
+  if selection.schedule is not none {
+    rows = all_progress.map(progress => Row { baseline: progress.baseline })
+  }
+
   max_integrations = max_window_outcomes.ceil_div(max(all_progress.size, 1))
   step = min(max_samples, max_integrations * recording.integration)
 

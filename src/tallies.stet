@@ -11,7 +11,7 @@ import ./visibility { Sum, Visibility }
 pub data BaselineSum { total: Visibility = Visibility {}, integrations: Int = 0 }
 
 // Returns the sum with one more integration, or none if that couldn't be held exactly.
-pub fn BaselineSum.checked_add(self, visibility: Visibility) -> BaselineSum? {
+pub inline fn BaselineSum.checked_add(self, visibility: Visibility) -> BaselineSum? {
   BaselineSum { total: try @total.checked_add(visibility), integrations: @integrations + 1 }
 }
 
@@ -27,88 +27,101 @@ pub TooLarge is Shown {
   }
 }
 
-// Each `scan` is a scan's number, or none for the whole run.
+// The scans have operations of their own, so that a run with no scans doesn't pay for them.
 pub port Accounts {
-  tally(antenna: Int, scan: Size?) readonly -> Visibility
-  set_tally(antenna: Int, scan: Size?, tally: Visibility)
-  baseline_sum(upper: Int, scan: Size?, lower: Antenna) readonly -> BaselineSum
-  set_baseline_sum(upper: Int, scan: Size?, lower: Antenna, sum: BaselineSum)
+  tally(antenna: Int) readonly -> Visibility
+  set_tally(antenna: Int, tally: Visibility)
+  baseline_sum(upper: Int, lower: Antenna) readonly -> BaselineSum
+  set_baseline_sum(upper: Int, lower: Antenna, sum: BaselineSum)
+
   scans_reached(antenna: Int) readonly -> Size
+  scan_tally(antenna: Int, scan: Size) readonly -> Visibility
+  set_scan_tally(antenna: Int, scan: Size, tally: Visibility)
+  scan_sum(upper: Int, scan: Size, lower: Antenna) readonly -> BaselineSum
+  set_scan_sum(upper: Int, scan: Size, lower: Antenna, sum: BaselineSum)
 }
 
-// A baseline's sum is in its upper antenna's account, at its lower antenna's index.
-data Page { tally: Visibility = Visibility {}, sums: List<BaselineSum> = [] }
+data ScanAccount { tally: Visibility = Visibility {}, sums: List<BaselineSum> = [] }
 
-// The whole run has the first page, and each scan one of the rest. The lists grow as they're
-// written to, so a scan that's never reached takes no memory.
-pub locked type Account { pages: List<Page> = [Page {}] }
-
-fn page_of(scan: Size?) -> Int {
-  if scan is some(number) { number + 1 } else { 0 }
+// A baseline's sum is in its upper antenna's account, at its lower antenna's index. The scans'
+// lists grow as they're written to, so a scan that's never reached takes no memory.
+pub locked type Account {
+  tally: Visibility = Visibility {},
+  sums: List<BaselineSum>,
+  scans: List<ScanAccount> = [],
 }
 
 pub Account is Accounts {
-  fn tally(self, _antenna: Int, scan: Size?) -> Visibility {
-    @pages.get(page_of(scan))?.tally else Visibility {}
+  fn tally(self, _antenna: Int) -> Visibility { @tally }
+
+  fn set_tally(edit self, _antenna: Int, tally: Visibility) { @tally = tally }
+
+  fn baseline_sum(self, _upper: Int, lower: Antenna) -> BaselineSum { @sums[lower] }
+
+  fn set_baseline_sum(edit self, _upper: Int, lower: Antenna, sum: BaselineSum) {
+    @sums[lower] = sum
   }
 
-  fn set_tally(edit self, _antenna: Int, scan: Size?, tally: Visibility) {
-    @pages.grow_to(page_of(scan) + 1, Page {})
-    @pages[page_of(scan)].tally = tally
+  fn scans_reached(self, _antenna: Int) -> Size { @scans.size }
+
+  fn scan_tally(self, _antenna: Int, scan: Size) -> Visibility {
+    @scans.get(scan)?.tally else Visibility {}
   }
 
-  fn baseline_sum(self, _upper: Int, scan: Size?, lower: Antenna) -> BaselineSum {
-    @pages.get(page_of(scan))?.sums.get(lower) else BaselineSum {}
+  fn set_scan_tally(edit self, _antenna: Int, scan: Size, tally: Visibility) {
+    @scans.grow_to(scan + 1, ScanAccount {})
+    @scans[scan].tally = tally
   }
 
-  fn set_baseline_sum(edit self, upper: Int, scan: Size?, lower: Antenna, sum: BaselineSum) {
-    @pages.grow_to(page_of(scan) + 1, Page {})
-    edit sums = @pages[page_of(scan)].sums
-    sums.grow_to(upper, BaselineSum {})
-    sums[lower] = sum
+  fn scan_sum(self, _upper: Int, scan: Size, lower: Antenna) -> BaselineSum {
+    @scans.get(scan)?.sums.get(lower) else BaselineSum {}
   }
 
-  fn scans_reached(self, _antenna: Int) -> Size { @pages.size - 1 }
+  fn set_scan_sum(edit self, upper: Int, scan: Size, lower: Antenna, sum: BaselineSum) {
+    @scans.grow_to(scan + 1, ScanAccount {})
+    @scans[scan].sums.grow_to(upper, BaselineSum {})
+    @scans[scan].sums[lower] = sum
+  }
 }
 
 pub fn new_accounts(antennas: AntennaCount) -> List<Account> {
-  List.filled_by(antennas, _ => Account {})
+  List.filled_by(antennas, antenna => Account { sums: List.filled(antenna, BaselineSum {}) })
 }
 
 // Adds one integration to its baseline and to both antennas, for the whole run and for its scan if
 // it has one, in one step. If it fails, it has added to none of them.
 pub fn credit(baseline: Baseline, visibility: Visibility, scan: Size? = none) {
-  atomic Accounts[baseline.lower, baseline.upper] {
-    whole_run = with_added(baseline, none, visibility)
-    if scan is not none {
-      store(baseline, scan, with_added(baseline, scan, visibility))
-    }
+  Baseline { lower, upper } = baseline
+  atomic Accounts[lower, upper] {
+    lower_tally = Accounts.tally(lower).checked_add(visibility) else fail TooLarge { baseline }
+    upper_tally = Accounts.tally(upper).checked_add(visibility) else fail TooLarge { baseline }
+    before = Accounts.baseline_sum(upper, lower)
+    sum = before.checked_add(visibility) else fail TooLarge { baseline }
+    if scan is some(number) { credit_scan(baseline, visibility, number) }
 
-    store(baseline, none, whole_run)
+    Accounts.set_tally(lower, lower_tally)
+    Accounts.set_tally(upper, upper_tally)
+    Accounts.set_baseline_sum(upper, lower, sum)
   }
 }
 
-// The three sums that a baseline's integration goes into.
-data Entries { lower_tally: Visibility, upper_tally: Visibility, sum: BaselineSum }
-
-fn with_added(baseline: Baseline, scan: Size?, visibility: Visibility) -> Entries {
+fn credit_scan(baseline: Baseline, visibility: Visibility, scan: Size) {
   Baseline { lower, upper } = baseline
-  lower_tally = Accounts.tally(lower, scan).checked_add(visibility) else fail TooLarge { baseline }
-  upper_tally = Accounts.tally(upper, scan).checked_add(visibility) else fail TooLarge { baseline }
-  before = Accounts.baseline_sum(upper, scan, lower)
+  lower_tally = Accounts.scan_tally(lower, scan).checked_add(visibility)
+    else fail TooLarge { baseline }
+  upper_tally = Accounts.scan_tally(upper, scan).checked_add(visibility)
+    else fail TooLarge { baseline }
+  before = Accounts.scan_sum(upper, scan, lower)
   sum = before.checked_add(visibility) else fail TooLarge { baseline }
-  Entries { lower_tally, upper_tally, sum }
-}
 
-fn store(baseline: Baseline, scan: Size?, entries: Entries) {
-  Accounts.set_tally(baseline.lower, scan, entries.lower_tally)
-  Accounts.set_tally(baseline.upper, scan, entries.upper_tally)
-  Accounts.set_baseline_sum(baseline.upper, scan, baseline.lower, entries.sum)
+  Accounts.set_scan_tally(lower, scan, lower_tally)
+  Accounts.set_scan_tally(upper, scan, upper_tally)
+  Accounts.set_scan_sum(upper, scan, lower, sum)
 }
 
 pub fn snapshot(antennas: AntennaCount) -> Snapshot {
   pairs = baselines.all(antennas)
-  atomic Accounts { read_sums(antennas, pairs, none) }
+  atomic Accounts { read_whole_run(antennas, pairs) }
 }
 
 // Returns the whole run's sums, and from the same instant each scan's, by its number. The list ends
@@ -118,16 +131,18 @@ pub fn snapshot_with_scans(antennas: AntennaCount) -> (Snapshot, List<Snapshot>)
   atomic Accounts {
     var reached: Size = 0
     for antenna in 0..antennas { reached = max(reached, Accounts.scans_reached(antenna)) }
-    (
-      read_sums(antennas, pairs, none),
-      List.filled_by(reached, scan => read_sums(antennas, pairs, scan)),
-    )
+    by_scan = List.filled_by(reached, scan => Snapshot {
+      tallies: List.filled_by(antennas, antenna => Accounts.scan_tally(antenna, scan)),
+      baselines: pairs.map(pair => Accounts.scan_sum(pair.upper, scan, pair.lower)),
+    })
+
+    (read_whole_run(antennas, pairs), by_scan)
   }
 }
 
-fn read_sums(antennas: AntennaCount, pairs: [Baseline], scan: Size?) -> Snapshot {
+fn read_whole_run(antennas: AntennaCount, pairs: [Baseline]) -> Snapshot {
   Snapshot {
-    tallies: List.filled_by(antennas, antenna => Accounts.tally(antenna, scan)),
-    baselines: pairs.map(pair => Accounts.baseline_sum(pair.upper, scan, pair.lower)),
+    tallies: List.filled_by(antennas, antenna => Accounts.tally(antenna)),
+    baselines: pairs.map(pair => Accounts.baseline_sum(pair.upper, pair.lower)),
   }
 }

@@ -46,7 +46,7 @@ pub spec fn Visibility.sum(self) -> Sum {
 pub spec fn Visibility.is_whole(self) -> Bool { @holds(@sum()) }
 
 // Returns none if a part would reach 2^53, where it might be rounded.
-pub fn Visibility.checked_add(self, other: Visibility) -> Visibility? {
+pub inline fn Visibility.checked_add(self, other: Visibility) -> Visibility? {
   claim if @is_whole() and other.is_whole() {
     match result {
       some(total) => total.is_whole() and total.sum() == @sum().plus(other.sum())

@@ -9,23 +9,37 @@ part of tallies
 type Unshared { accounts: List<Account> }
 
 Unshared is Accounts {
-  fn tally(self, antenna: Int, scan: Size?) -> Visibility {
-    @accounts[antenna].tally(antenna, scan)
+  fn tally(self, antenna: Int) -> Visibility { @accounts[antenna].tally(antenna) }
+
+  fn set_tally(edit self, antenna: Int, tally: Visibility) {
+    @accounts[antenna].set_tally(antenna, tally)
   }
 
-  fn set_tally(edit self, antenna: Int, scan: Size?, tally: Visibility) {
-    @accounts[antenna].set_tally(antenna, scan, tally)
+  fn baseline_sum(self, upper: Int, lower: Antenna) -> BaselineSum {
+    @accounts[upper].baseline_sum(upper, lower)
   }
 
-  fn baseline_sum(self, upper: Int, scan: Size?, lower: Antenna) -> BaselineSum {
-    @accounts[upper].baseline_sum(upper, scan, lower)
-  }
-
-  fn set_baseline_sum(edit self, upper: Int, scan: Size?, lower: Antenna, sum: BaselineSum) {
-    @accounts[upper].set_baseline_sum(upper, scan, lower, sum)
+  fn set_baseline_sum(edit self, upper: Int, lower: Antenna, sum: BaselineSum) {
+    @accounts[upper].set_baseline_sum(upper, lower, sum)
   }
 
   fn scans_reached(self, antenna: Int) -> Size { @accounts[antenna].scans_reached(antenna) }
+
+  fn scan_tally(self, antenna: Int, scan: Size) -> Visibility {
+    @accounts[antenna].scan_tally(antenna, scan)
+  }
+
+  fn set_scan_tally(edit self, antenna: Int, scan: Size, tally: Visibility) {
+    @accounts[antenna].set_scan_tally(antenna, scan, tally)
+  }
+
+  fn scan_sum(self, upper: Int, scan: Size, lower: Antenna) -> BaselineSum {
+    @accounts[upper].scan_sum(upper, scan, lower)
+  }
+
+  fn set_scan_sum(edit self, upper: Int, scan: Size, lower: Antenna, sum: BaselineSum) {
+    @accounts[upper].set_scan_sum(upper, scan, lower, sum)
+  }
 }
 
 // The accounts at any time when no `credit` is partway through. `scans` is how many scans the run
@@ -158,23 +172,30 @@ spec fn Ledger.integrations(self, baseline: Baseline, scan: Size?) -> Int {
   between(@unshared.accounts, baseline.lower, baseline.upper, scan).integrations
 }
 
+// Here and below, a `scan` of none stands for the whole run.
 spec fn tally_in(accounts: [Account], antenna: Int, scan: Size?) -> Visibility {
-  accounts.get(antenna)?.pages.get(page_of(scan))?.tally else Visibility {}
+  account = accounts.get(antenna) else return Visibility {}
+  number = scan else return account.tally
+  account.scans.get(number)?.tally else Visibility {}
 }
 
 spec fn between(accounts: [Account], first: Int, second: Int, scan: Size?) -> BaselineSum {
   if first == second { return BaselineSum {} }
-  accounts.get(max(first, second))?.pages.get(page_of(scan))?.sums.get(min(first, second))
-    else BaselineSum {}
+  account = accounts.get(max(first, second)) else return BaselineSum {}
+  number = scan else return account.sums.get(min(first, second)) else BaselineSum {}
+  account.scans.get(number)?.sums.get(min(first, second)) else BaselineSum {}
 }
 
 spec fn is_well_formed(accounts: [Account]) -> Bool {
-  accounts.size <= baselines.max_antennas and every scan: Size? {
-    every antenna in 0..accounts.size {
-      tally_in(accounts, antenna, scan).is_whole()
-        and every lower in 0..antenna { between(accounts, lower, antenna, scan).total.is_whole() }
-    }
+  accounts.size <= baselines.max_antennas and every antenna, account in accounts {
+    account.sums.size == antenna
+      and are_whole(account.tally, account.sums)
+      and every scan in account.scans { are_whole(scan.tally, scan.sums) }
   }
+}
+
+spec fn are_whole(tally: Visibility, sums: [BaselineSum]) -> Bool {
+  tally.is_whole() and every sum in sums { sum.total.is_whole() }
 }
 
 spec fn tallies_match_baselines(accounts: [Account]) -> Bool {
