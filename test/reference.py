@@ -18,7 +18,41 @@ def rows(path):
         return list(csv.reader(file))[1:]
 
 
-def check(name, antennas, samples, size):
+def write_scans(path, rng, samples, size):
+    """Returns the scans in order of time. Some touch, and the last lies beyond the recording."""
+    scans, end = [], 0
+    while not scans or scans[-1][1] < samples + size:
+        start = end + rng.choice([0, rng.randint(1, 2 * size)])
+        end = start + 2 * size + rng.randrange(samples // 5)
+        scans.append((rng.choice(["3C286", "Cas A, north", '30" off']), start, end))
+    with open(path, "w") as file:
+        csv.writer(file).writerows([("source", "start", "end"), *rng.sample(scans, len(scans))])
+    return scans
+
+
+def cut(scans, size, average):
+    """Maps each integration that's in a scan to its scan, source, and interval's start and end."""
+    intervals = {}
+    for number, (source, start, end) in enumerate(scans):
+        whole = [k for k in range(end // size + 1) if start <= k * size and (k + 1) * size <= end]
+        for at in range(0, len(whole), average or len(whole)):
+            group = whole[at:at + (average or len(whole))]
+            for k in group:
+                intervals[k] = (number, source, group[0] * size, (group[-1] + 1) * size)
+    return intervals
+
+
+def average_cells(integrations):
+    total, weight = sum(map(sum, integrations)), sum(map(len, integrations))
+    mean = [total.real / weight, total.imag / weight] if weight else [None, None]
+    return [*mean, weight, len(integrations)]
+
+
+def numbers(cells):
+    return [float(cell) if cell else None for cell in cells]
+
+
+def check(name, antennas, samples, size, has_scans=False, average=None):
     rng = random.Random(name)
     voltages, flags, paths = [], [], []
     for antenna in range(antennas):
@@ -36,10 +70,17 @@ def check(name, antennas, samples, size):
         csv.writer(file).writerows([("antenna", "start", "end", "reason"), *flags])
     rng.shuffle(paths)
     command = [os.environ["PROGRAM"], "-i", str(size), "-f", f"{name}.csv", "-o", name, *paths]
+    scans = [("", 0, (max(map(len, voltages)) + size - 1) // size * size)]
+    if has_scans:
+        scans = write_scans(f"{name}-scans.csv", rng, samples, size)
+        command += ["--scans", f"{name}-scans.csv"]
+    if average:
+        command += ["--average", str(average)]
+    intervals = cut(scans, size, average)
     subprocess.run(command, check=True)
 
     pairs = [(lower, upper) for upper in range(antennas) for lower in range(upper)]
-    averages, discards = [], []
+    averages, discards, by_row = [], [], {}
     tallies, weights = [0j] * antennas, [0] * antennas
     for number, pair in enumerate(pairs):
         integrations = {}
@@ -47,30 +88,43 @@ def check(name, antennas, samples, size):
             if x is not None and y is not None:
                 integrations.setdefault(time // size, []).append(x * y.conjugate())
 
+        recorded = list(integrations)
         for antenna, start, end, _ in flags:
             for integration in range(start // size, (end - 1) // size + 1):
                 if antenna in pair and integrations.pop(integration, None):
                     discards.append((integration, number))
 
+        for integration in recorded:
+            if integration in intervals:
+                row = (*intervals[integration], number, *pair)
+                by_row.setdefault(row, []).append(integrations.get(integration))
+            elif integrations.pop(integration, None):
+                discards.append((integration, number))
+
         total = sum(sum(products) for products in integrations.values())
         weight = sum(len(products) for products in integrations.values())
-        mean = [total.real / weight, total.imag / weight] if weight else [None, None]
-        averages.append([number, *pair, *mean, weight, len(integrations)])
+        averages.append([number, *pair, *average_cells(integrations.values())])
         for antenna in pair:
             tallies[antenna] += total
             weights[antenna] += weight
 
-    def numbers(file):
-        return [[float(cell) if cell else None for cell in row] for row in rows(f"{name}/{file}")]
-
     assert discards and any(weights), name
-    assert numbers("visibilities.csv") == averages, name
-    assert numbers("tallies.csv") == [
+    assert [numbers(row) for row in rows(f"{name}/visibilities.csv")] == averages, name
+    assert [numbers(row) for row in rows(f"{name}/tallies.csv")] == [
         [antenna, tally.real, tally.imag, weights[antenna]] for antenna, tally in enumerate(tallies)
     ], name
     assert [(int(row[0]), int(row[3])) for row in rows(f"{name}/discards.csv")] == sorted(discards)
+    if has_scans or average:
+        written = [[int(row[0]), row[1], *numbers(row[2:])] for row in rows(f"{name}/intervals.csv")]
+        assert written == [
+            [*row, *average_cells([each for each in integrations if each]), integrations.count(None)]
+            for row, integrations in sorted(by_row.items())
+        ], name
 
 
 check("contended", antennas=6, samples=20_000, size=1)
 check("wide", antennas=40, samples=2_000, size=100)
 check("longer_than_a_window", antennas=3, samples=1_200_000, size=300_001)
+check("scans", antennas=12, samples=5_000, size=30, has_scans=True)
+check("intervals", antennas=6, samples=40_000, size=1, has_scans=True, average=7)
+check("intervals_across_windows", antennas=3, samples=700_000, size=30_001, average=4)

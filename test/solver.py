@@ -1,7 +1,8 @@
 #!/usr/bin/env python3
 """Plays the solver, which reads live.json as fast as it can while the built program runs.
 
-Whatever it sees has to balance, and has to be made of whole integrations that have no flag.
+Whatever it sees has to balance, and has to be made of whole integrations that are on scan
+and have no flag.
 """
 import itertools
 import json
@@ -19,6 +20,7 @@ sys.path.insert(0, str(pathlib.Path(__file__).resolve().parent.parent / "example
 from recording import write_stream
 
 FRAME_SAMPLES = 1000
+PARTS = ("real", "imaginary", "weight")
 
 
 def running_products(first, second):
@@ -28,8 +30,8 @@ def running_products(first, second):
 class Night:
     """A recording with late starts and flags, and what each antenna may add at each moment."""
 
-    def __init__(self, name, antennas, frames, size, flags):
-        self.name, self.size = name, size
+    def __init__(self, name, antennas, frames, size, flags, scans=()):
+        self.name, self.size, self.scans = name, size, scans
         self.paths = [f"{name}{antenna}.bca" for antenna in range(antennas)]
         rng = random.Random(name)
         end = (frames * FRAME_SAMPLES // size + 2) * size
@@ -50,8 +52,22 @@ class Night:
                 self.voltages[antenna][time], self.weights[antenna][time] = 0j, 0
         pathlib.Path(f"{name}.csv").write_text("\n".join(rows))
 
+        if scans:
+            rows = ["source,start,end", *(f"at {start},{start},{stop}" for start, stop in scans)]
+            pathlib.Path(f"{name}-scans.csv").write_text("\n".join(rows))
+            wanted = {time for scan in scans for time in range(*self.whole_part(scan))}
+            for time in set(range(end)) - wanted:
+                for antenna in range(antennas):
+                    self.voltages[antenna][time], self.weights[antenna][time] = 0j, 0
+
+    def whole_part(self, scan):
+        start, stop = scan
+        return start + -start % self.size, stop - stop % self.size
+
     def start(self, folder):
         options = ["-i", str(self.size), "-f", f"{self.name}.csv", "--every", "5ms", "-o", folder]
+        if self.scans:
+            options += ["--scans", f"{self.name}-scans.csv"]
         return subprocess.Popen([os.environ["PROGRAM"], *options, *self.paths])
 
     def stages(self, lower, upper):
@@ -73,13 +89,33 @@ class Night:
                 assert stage in allowed, sums
                 assert seen["state"] != "finished" or stage == stages[-1], sums
 
+                # The baseline has come some way through the night, and each scan has its share.
+                reached = stages.index(stage)
+                for scan in seen.get("scans", []):
+                    span = self.whole_part(self.scans[scan["scan"]])
+                    first, last = (stages[min(time // self.size, reached)] for time in span)
+                    own = scan["baselines"][number]
+                    assert complex(own["real"], own["imaginary"]) == last[0] - first[0], own
+                    assert own["weight"] == last[1] - first[1], own
+
+
+def check_balance(seen):
+    for tally in seen["tallies"]:
+        own = [sums for sums in seen["baselines"] if tally["antenna"] in (sums["lower"], sums["upper"])]
+        for part in PARTS:
+            assert tally[part] == sum(sums[part] for sums in own), seen
+
 
 def read_balanced(folder):
     seen = json.loads(pathlib.Path(folder, "live.json").read_text())
-    for tally in seen["tallies"]:
-        own = [sums for sums in seen["baselines"] if tally["antenna"] in (sums["lower"], sums["upper"])]
-        for part in ("real", "imaginary", "weight"):
-            assert tally[part] == sum(sums[part] for sums in own), seen
+    check_balance(seen)
+    if "scans" in seen:
+        for scan in seen["scans"]:
+            check_balance(scan)
+            assert any(sums["weight"] for sums in scan["baselines"]), scan
+        for number, sums in enumerate(seen["baselines"]):
+            for part in PARTS:
+                assert sums[part] == sum(scan["baselines"][number][part] for scan in seen["scans"])
     return seen
 
 
@@ -116,6 +152,18 @@ stopped = read_balanced("stopped")
 assert stopped["state"] == "failed"
 assert os.listdir("stopped") == ["live.json"]
 busy.check([*whole, stopped])
+
+# A window has several of these scans, so the cores are often in different ones.
+scans = [(start, start + 4_000) for start in range(1, 120_000, 4_999)]
+scanned = Night("scanned", antennas=12, frames=100, size=2, flags=flags, scans=scans)
+with scanned.start("by_scan") as process:
+    by_scan = list(watch(process, "by_scan"))
+assert process.returncode == 0
+assert [(scan["scan"], scan["source"]) for scan in by_scan[-1]["scans"]] == [
+    (number, f"at {start}") for number, (start, _) in enumerate(scans) if start < 100_000
+]
+assert any(0 < weight(seen) < weight(by_scan[-1]) for seen in by_scan), "no update came in time"
+scanned.check(by_scan)
 
 # These integrations are longer than a window. A damaged frame stops the run in the fourth one, so
 # what's left is what a solver would have seen then. The flags are on the last sample of the second.

@@ -20,10 +20,11 @@ def has_credit(live):
     return live.exists() and json.loads(live.read_text())["tallies"][0]["weight"] > 0
 
 
-def check(paths, size, sent):
+def check(paths, size, sent, options=()):
     folder = f"{len(paths)}-{size}"
     live = pathlib.Path(folder, "live.json")
     command = [os.environ["PROGRAM"], "-i", str(size), "--every", "200ms", "-o", folder, *paths]
+    command += options
 
     # Whatever started this script may have left the signal ignored.
     signal.signal(sent, signal.SIG_DFL)
@@ -46,3 +47,6 @@ os.environ["STET_CORES"] = "1"
 signals = itertools.cycle([signal.SIGINT, signal.SIGTERM, signal.SIGHUP])
 for antennas, size in [(32, 1), (512, 1), (512, 1000), (512, 100_000), (512, 1 << 37)]:
     check(paths[:antennas], size, next(signals))
+
+pathlib.Path("scans.csv").write_text("source,start,end\n3C286,0,100\nCas A,100,1000000\n")
+check(paths[:64], 2, next(signals), ["--scans", "scans.csv", "--average", "1"])
