@@ -121,7 +121,12 @@ fn credit_scan(baseline: Baseline, visibility: Visibility, scan: Size) {
 
 pub fn snapshot(antennas: AntennaCount) -> Snapshot {
   pairs = baselines.all(antennas)
-  atomic Accounts { read_whole_run(antennas, pairs) }
+  atomic Accounts {
+    Snapshot {
+      tallies: List.filled_by(antennas, antenna => Accounts.tally(antenna)),
+      baselines: pairs.map(pair => Accounts.baseline_sum(pair.upper, pair.lower)),
+    }
+  }
 }
 
 // Returns the whole run's sums, and from the same instant each scan's, by its number. The list ends
@@ -129,20 +134,17 @@ pub fn snapshot(antennas: AntennaCount) -> Snapshot {
 pub fn snapshot_with_scans(antennas: AntennaCount) -> (Snapshot, List<Snapshot>) {
   pairs = baselines.all(antennas)
   atomic Accounts {
-    var reached: Size = 0
-    for antenna in 0..antennas { reached = max(reached, Accounts.scans_reached(antenna)) }
+    reached = List.filled_by(antennas, antenna => Accounts.scans_reached(antenna)).max() else 0
     by_scan = List.filled_by(reached, scan => Snapshot {
       tallies: List.filled_by(antennas, antenna => Accounts.scan_tally(antenna, scan)),
       baselines: pairs.map(pair => Accounts.scan_sum(pair.upper, scan, pair.lower)),
     })
 
-    (read_whole_run(antennas, pairs), by_scan)
-  }
-}
+    whole_run = Snapshot {
+      tallies: List.filled_by(antennas, antenna => Accounts.tally(antenna)),
+      baselines: pairs.map(pair => Accounts.baseline_sum(pair.upper, pair.lower)),
+    }
 
-fn read_whole_run(antennas: AntennaCount, pairs: [Baseline]) -> Snapshot {
-  Snapshot {
-    tallies: List.filled_by(antennas, antenna => Accounts.tally(antenna)),
-    baselines: pairs.map(pair => Accounts.baseline_sum(pair.upper, pair.lower)),
+    (whole_run, by_scan)
   }
 }

@@ -12,6 +12,8 @@ Unshared is Accounts {
   fn tally(self, antenna: Int) -> Visibility { @accounts[antenna].tally(antenna) }
 
   fn set_tally(edit self, antenna: Int, tally: Visibility) {
+    claim sets_tally(old @accounts, @accounts, antenna, none, tally)
+
     @accounts[antenna].set_tally(antenna, tally)
   }
 
@@ -20,26 +22,95 @@ Unshared is Accounts {
   }
 
   fn set_baseline_sum(edit self, upper: Int, lower: Antenna, sum: BaselineSum) {
+    claim if lower < upper { sets_sum(old @accounts, @accounts, lower, upper, none, sum) }
+
     @accounts[upper].set_baseline_sum(upper, lower, sum)
   }
 
   fn scans_reached(self, antenna: Int) -> Size { @accounts[antenna].scans_reached(antenna) }
 
   fn scan_tally(self, antenna: Int, scan: Size) -> Visibility {
+    claim identical(result, tally_in(@accounts, antenna, scan))
+
     @accounts[antenna].scan_tally(antenna, scan)
   }
 
   fn set_scan_tally(edit self, antenna: Int, scan: Size, tally: Visibility) {
+    claim sets_tally(old @accounts, @accounts, antenna, scan, tally)
+
     @accounts[antenna].set_scan_tally(antenna, scan, tally)
   }
 
   fn scan_sum(self, upper: Int, scan: Size, lower: Antenna) -> BaselineSum {
+    claim every baseline: Baseline {
+      if baseline.lower == lower and baseline.upper == upper {
+        identical(result, sum_in(@accounts, baseline, scan))
+      }
+    }
+
     @accounts[upper].scan_sum(upper, scan, lower)
   }
 
   fn set_scan_sum(edit self, upper: Int, scan: Size, lower: Antenna, sum: BaselineSum) {
+    claim if lower < upper { sets_sum(old @accounts, @accounts, lower, upper, scan, sum) }
+
     @accounts[upper].set_scan_sum(upper, scan, lower, sum)
   }
+}
+
+// Whether this tally is all that has changed.
+spec fn sets_tally(
+  before: [Account],
+  after: [Account],
+  antenna: Int,
+  scan: Size?,
+  tally: Visibility,
+) -> Bool {
+  after.size == before.size
+    and (if is_well_formed(before) and tally.is_whole() { is_well_formed(after) })
+    and (every other: Int {
+      every part: Size? {
+        identical(
+          tally_in(after, other, part),
+          if other == antenna and part == scan { tally } else { tally_in(before, other, part) },
+        )
+      }
+    })
+    and every other: Baseline {
+      every part: Size? {
+        identical(sum_in(after, other, part), sum_in(before, other, part))
+      }
+    }
+}
+
+// Whether this baseline's sum is all that has changed.
+spec fn sets_sum(
+  before: [Account],
+  after: [Account],
+  lower: Int,
+  upper: Int,
+  scan: Size?,
+  sum: BaselineSum,
+) -> Bool {
+  after.size == before.size
+    and (if is_well_formed(before) and sum.total.is_whole() { is_well_formed(after) })
+    and (every other: Int {
+      every part: Size? {
+        identical(tally_in(after, other, part), tally_in(before, other, part))
+      }
+    })
+    and every other: Baseline {
+      every part: Size? {
+        identical(
+          sum_in(after, other, part),
+          if other.lower == lower and other.upper == upper and part == scan {
+            sum
+          } else {
+            sum_in(before, other, part)
+          },
+        )
+      }
+    }
 }
 
 // The accounts at any time when no `credit` is partway through. `scans` is how many scans the run
@@ -105,8 +176,35 @@ fn Ledger.credit(edit self, baseline: Baseline, visibility: Visibility, scan: Si
   claim if fails { identical(self, old self) }
 
   spec before = @unshared.accounts
+  proof all_are_whole(before, baseline, none)
+  proof all_are_whole(before, baseline, scan)
   with Accounts = edit @unshared { credit(baseline, visibility, scan) }
   spec after = @unshared.accounts
+  spec added = visibility.sum()
+  prove after.size == before.size
+  prove every antenna: Int {
+    every part: Size? {
+      tally_in(after, antenna, part).sum() == tally_in(before, antenna, part)
+        .sum()
+        .plus(
+          if (part is none or scan == part)
+              and (antenna == baseline.lower or antenna == baseline.upper) {
+            added
+          } else {
+            Sum {}
+          }
+        )
+    }
+  }
+
+  prove every other: Baseline {
+    every part: Size? {
+      sum_in(after, other, part).total.sum() == sum_in(before, other, part).total
+        .sum()
+        .plus(if (part is none or scan == part) and other == baseline { added } else { Sum {} })
+    }
+  }
+
   proof stays_balanced(before, after, baseline, scan, visibility.sum())
   proof if scan is some(number) {
     scans_still_add_up(before, after, baseline, number, visibility.sum(), @scans)
@@ -119,8 +217,20 @@ fn Ledger.snapshot(self) -> Snapshot {
 
   var unshared = copy @unshared
   antennas = unshared.accounts.size
+  sums = with Accounts = edit unshared { snapshot(antennas) }
+  prove sums.tallies.size == antennas
+  prove every antenna, tally in sums.tallies {
+    identical(tally, tally_in(@unshared.accounts, antenna, none))
+  }
+
+  prove every number, pair in baselines.all(antennas) {
+    sums.baselines.get(number) is some(sum)
+      and identical(sum, sum_in(@unshared.accounts, pair, none))
+  }
+
   proof each_has_its_number(antennas)
-  with Accounts = edit unshared { snapshot(antennas) }
+  proof is_shown(self, sums, none)
+  sums
 }
 
 fn Ledger.snapshot_with_scans(self) -> (Snapshot, List<Snapshot>) {
@@ -136,8 +246,38 @@ fn Ledger.snapshot_with_scans(self) -> (Snapshot, List<Snapshot>) {
 
   var unshared = copy @unshared
   antennas = unshared.accounts.size
+  sums = with Accounts = edit unshared { snapshot_with_scans(antennas) }
+  prove sums.0.tallies.size == antennas
   proof each_has_its_number(antennas)
-  with Accounts = edit unshared { snapshot_with_scans(antennas) }
+  prove every antenna, tally in sums.0.tallies {
+    identical(tally, tally_in(@unshared.accounts, antenna, none))
+  }
+
+  prove every number, pair in baselines.all(antennas) {
+    sums.0.baselines.get(number) is some(sum)
+      and identical(sum, sum_in(@unshared.accounts, pair, none))
+  }
+
+  prove every scan, own in sums.1 { own.tallies.size == antennas }
+  prove every scan, own in sums.1 {
+    every antenna, tally in own.tallies {
+      identical(tally, tally_in(@unshared.accounts, antenna, scan))
+    }
+  }
+
+  prove every scan, own in sums.1 {
+    every number, pair in baselines.all(antennas) {
+      own.baselines.get(number) is some(sum)
+        and identical(sum, sum_in(@unshared.accounts, pair, scan))
+    }
+  }
+
+  prove copies(sums.0, @unshared.accounts, none)
+  prove every scan, own in sums.1 { copies(own, @unshared.accounts, scan) }
+  prove every account in @unshared.accounts { account.scans.size <= sums.1.size }
+  proof is_shown(self, sums.0, none)
+  prove every scan, own in sums.1 { @is_shown_by(own, scan) } by { is_shown(self, own, scan) }
+  sums
 }
 
 spec fn Ledger.is_shown_by(self, sums: Snapshot, scan: Size?) -> Bool {
@@ -165,18 +305,26 @@ spec fn Ledger.tally(self, antenna: Int, scan: Size?) -> Sum {
 }
 
 spec fn Ledger.total(self, baseline: Baseline, scan: Size?) -> Sum {
-  between(@unshared.accounts, baseline.lower, baseline.upper, scan).total.sum()
+  sum_in(@unshared.accounts, baseline, scan).total.sum()
 }
 
 spec fn Ledger.integrations(self, baseline: Baseline, scan: Size?) -> Int {
-  between(@unshared.accounts, baseline.lower, baseline.upper, scan).integrations
+  sum_in(@unshared.accounts, baseline, scan).integrations
 }
 
 // Here and below, a `scan` of none stands for the whole run.
 spec fn tally_in(accounts: [Account], antenna: Int, scan: Size?) -> Visibility {
+  opaque
+
   account = accounts.get(antenna) else return Visibility {}
   number = scan else return account.tally
   account.scans.get(number)?.tally else Visibility {}
+}
+
+spec fn sum_in(accounts: [Account], baseline: Baseline, scan: Size?) -> BaselineSum {
+  opaque
+
+  between(accounts, baseline.lower, baseline.upper, scan)
 }
 
 spec fn between(accounts: [Account], first: Int, second: Int, scan: Size?) -> BaselineSum {
@@ -222,7 +370,7 @@ type Place = tally(Antenna) | total(Baseline)
 spec fn amount(accounts: [Account], place: Place, scan: Size?) -> Sum {
   match place {
     :tally(antenna) => tally_in(accounts, antenna, scan).sum()
-    :total(baseline) => between(accounts, baseline.lower, baseline.upper, scan).total.sum()
+    :total(baseline) => sum_in(accounts, baseline, scan).total.sum()
   }
 }
 
@@ -237,6 +385,36 @@ spec fn sum_of_scans(accounts: [Account], place: Place, scans: Size) -> Sum {
 
   if scans == 0 { return Sum {} }
   sum_of_scans(accounts, place, scans - 1).plus(amount(accounts, place, scans - 1))
+}
+
+proof fn all_are_whole(accounts: [Account], baseline: Baseline, scan: Size?) {
+  require is_well_formed(accounts)
+  claim tally_in(accounts, baseline.lower, scan).is_whole()
+  claim tally_in(accounts, baseline.upper, scan).is_whole()
+  claim sum_in(accounts, baseline, scan).total.is_whole()
+}
+
+spec fn copies(sums: Snapshot, accounts: [Account], scan: Size?) -> Bool {
+  sums.tallies.size == accounts.size
+    and (every antenna, tally in sums.tallies {
+      identical(tally, tally_in(accounts, antenna, scan))
+    })
+    and every baseline: Baseline {
+      if baseline.upper < accounts.size {
+        sums.baselines.get(baseline.number()) is some(sum)
+          and identical(sum, sum_in(accounts, baseline, scan))
+      }
+    }
+}
+
+proof fn is_shown(ledger: Ledger, sums: Snapshot, scan: Size?) {
+  require copies(sums, ledger.unshared.accounts, scan)
+  claim ledger.is_shown_by(sums, scan)
+
+  prove every antenna: Int { tally_in(ledger.unshared.accounts, antenna, scan).is_whole() }
+  prove every baseline: Baseline {
+    sum_in(ledger.unshared.accounts, baseline, scan).total.is_whole()
+  }
 }
 
 proof fn each_has_its_number(antennas: AntennaCount) {
@@ -334,6 +512,13 @@ proof fn one_baseline_grew(
     )
 
   if others > 0 {
+    other = others - 1
+    if other != antenna {
+      pair = Baseline { lower: min(antenna, other), upper: max(antenna, other) }
+      prove amount(after, :total(pair), part) == between(after, antenna, other, part).total.sum()
+      prove amount(before, :total(pair), part) == between(before, antenna, other, part).total.sum()
+    }
+
     one_baseline_grew(before, after, baseline, scan, added, antenna, part, others - 1)
   }
 }
