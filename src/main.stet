@@ -146,6 +146,19 @@ fn run(options: Options) {
       }
   }
 
+  // Without a list of scans, nothing that was recorded is off scan.
+  claim before correlator.run(recording, selection, _, _, _) {
+    if options.scans is none {
+      every stream in recording.streams {
+        every integration: Size {
+          if stream.span is some(span) and integration * recording.integration < span.end {
+            not integrate.is_in_no_scan(selection, integration, recording.integration)
+          }
+        }
+      }
+    }
+  }
+
   // So every save goes to the one folder that was reserved.
   claim io.Folder.open_or_create.calls.size <= 1
 

@@ -43,8 +43,28 @@ fn Scan.integrations(self, size: IntegrationSize) -> (Size, Size) {
   (@span.start.ceil_div(size), @span.end / size)
 }
 
+// Whether this is one of the pieces that a scan's whole integrations are cut into.
+pub spec fn Schedule.has(self, interval: Interval, size: IntegrationSize) -> Bool {
+  scan = @scans.get(interval.scan) else return false
+  (first, end) = (scan.span.start.ceil_div(size), scan.span.end / size)
+  average = @average else return interval.first == first and interval.end == end
+  interval.first >= first
+    and (interval.first - first) % average == 0
+    and interval.end == min(interval.first + average, end)
+}
+
 // Returns none if the integration is off scan.
 pub fn Schedule.interval_of(self, integration: Size, size: IntegrationSize) -> Interval? {
+  // An integration is in exactly one interval if it's in a scan, and that's one of its own scan's.
+  claim (result is not none) == any scan in @scans { scan.holds(integration, size) }
+  claim if result is some(interval) {
+    @scans.get(interval.scan) is some(scan) and scan.holds(integration, size)
+  }
+
+  claim every interval: Interval {
+    (result == interval) == (@has(interval, size) and interval.first <= integration < interval.end)
+  }
+
   scan = try @scan_of(Span { start: integration * size, end: (integration + 1) * size })
   (first, end) = @scans[scan].integrations(size)
   average = @average else return Interval { scan, first, end }
@@ -54,6 +74,11 @@ pub fn Schedule.interval_of(self, integration: Size, size: IntegrationSize) -> I
 
 // One scan with no source, which has every integration that starts before `end`.
 pub fn whole_run(end: Size, size: IntegrationSize, average: Average) -> Schedule {
+  claim result.average == average and result.scans.size <= 1
+  claim every integration: Size {
+    (any scan in result.scans { scan.holds(integration, size) }) == (integration * size < end)
+  }
+
   span = spans.between(0, end.round_up(size)) else return Schedule { scans: [], average }
   Schedule { scans: [Scan { source: "", span }], average }
 }

@@ -194,7 +194,13 @@ pub type Recording { pub readonly streams: List<Stream>, pub readonly integratio
 pub fn Recording.antennas(self) -> AntennaCount { @streams.size }
 
 // When the last antenna stopped recording, or 0 if none recorded anything.
-pub fn Recording.end(self) -> Size { @streams.filter_map(stream => stream.span?.end).max() else 0 }
+pub fn Recording.end(self) -> Size {
+  claim every stream in @streams {
+    if stream.span is some(span) { span.end <= result }
+  }
+
+  @streams.filter_map(stream => stream.span?.end).max() else 0
+}
 
 // Opens one stream for each antenna. The paths may be in any order.
 pub fn open_all(paths: [Path], integration: IntegrationSize) -> Recording {

@@ -258,7 +258,7 @@ fn Ledger.snapshot_with_scans(self) -> (Snapshot, List<Snapshot>) {
       and identical(sum, sum_in(@unshared.accounts, pair, none))
   }
 
-  prove every scan, own in sums.1 { own.tallies.size == antennas }
+  prove every own in sums.1 { own.tallies.size == antennas }
   prove every scan, own in sums.1 {
     every antenna, tally in own.tallies {
       identical(tally, tally_in(@unshared.accounts, antenna, scan))
