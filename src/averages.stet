@@ -1,15 +1,68 @@
 // Adds up what each baseline keeps and discards in each interval.
 //
 // An interval's rows are passed on as soon as it's over, so only one interval is ever in memory.
+part proofs/averages
+
 import ./baselines { Baseline }
-import ./integrate { Outcome }
+import ./integrate { Discard, Kept, Outcome, Selection, Signals }
 import ./scans { Interval, Schedule }
 import ./spans { Span }
 import ./tallies { BaselineSum, TooLarge }
-import ./visibility { IntegrationSize }
+import ./visibility { IntegrationSize, Sum }
 
 // What one baseline has in one interval.
 pub data Row { baseline: Baseline, kept: BaselineSum = BaselineSum {}, discarded: Int = 0 }
+
+// What a row stands for in a claim.
+pub spec data Totals { sum: Sum = Sum {}, kept: Int = 0, discarded: Int = 0 }
+
+pub spec fn Row.holds(self, totals: Totals) -> Bool {
+  @kept.total.holds(totals.sum)
+    and @kept.integrations == totals.kept
+    and @discarded == totals.discarded
+}
+
+// One baseline through the whole night, with all that decides its rows.
+pub spec data Track {
+  baseline: Baseline,
+  signals: Signals,
+  selection: Selection,
+  size: IntegrationSize,
+}
+
+// What the row for the integrations from `first` up to `end` has to hold.
+pub spec fn Track.totals(self, first: Int, end: Int) -> Totals {
+  decreases end - first
+  claim result.kept >= 0 and result.discarded >= 0
+
+  if end <= first { return Totals {} }
+  (earlier, last) = (@totals(first, end - 1), end - 1)
+  if not @has_samples(last) { return earlier }
+  if @is_excluded(last) {
+    return Totals { ..earlier, discarded: earlier.discarded + 1 }
+  }
+
+  Totals {
+    ..earlier,
+    sum: earlier.sum.plus(@signals.integration(last, @size)),
+    kept: earlier.kept + 1,
+  }
+}
+
+spec fn Track.has_samples(self, integration: Int) -> Bool {
+  @signals.lower.span.shared_with(@signals.upper.span) is some(shared)
+    and integrate.is_recorded(shared, integration, @size)
+}
+
+spec fn Track.is_excluded(self, integration: Int) -> Bool {
+  integrate.is_excluded(@selection, @baseline, integration, @size)
+}
+
+// Whether the baseline kept or discarded anything in the interval.
+pub spec fn Track.has_row(self, interval: Interval) -> Bool {
+  totals = @totals(interval.first, interval.end)
+  totals.kept + totals.discarded > 0
+}
 
 // Adds a window's outcomes to their baselines' rows, and reports each interval that ends in it.
 pub fn add_window<E>(
@@ -20,15 +73,66 @@ pub fn add_window<E>(
   size: IntegrationSize,
   report: fn(Interval, Row) fails E,
 ) {
+  proved require rows.size == outcomes.size, are_distinct(rows)
+  claim have_same_baselines(rows, old rows)
+  claim before write(interval, baseline, row, _) {
+    schedule.has(interval, size)
+      and row.baseline == baseline
+      and (any own in old rows { own.baseline == baseline })
+      and every track: Track {
+        if track.baseline == baseline
+            and track.leads_into(old rows, outcomes, window, schedule, size) {
+          row.holds(track.totals(interval.first, interval.end))
+        }
+      }
+  }
+
+  claim every track: Track {
+    if succeeds and track.leads_into(old rows, outcomes, window, schedule, size) {
+      track.is_at(window.end, rows, schedule)
+        and track.has_written(window.start, window.end, schedule)
+    }
+  }
+
+  proof intervals_are_apart(schedule, size)
   var integration: Size = window.start / size
   while integration * size < window.end {
+    invariant have_same_baselines(rows, old rows)
+    invariant integration >= window.start / size
+    invariant integration == window.start / size or is_boundary(integration, schedule, size)
+    invariant every track: Track {
+      if track.leads_into(old rows, outcomes, window, schedule, size) {
+        track.is_at(reached(window, integration, size), rows, schedule)
+      }
+    }
+
+    invariant every track: Track {
+      if track.leads_into(old rows, outcomes, window, schedule, size) {
+        track.has_written(window.start, reached(window, integration, size), schedule)
+      }
+    }
+
+    spec before = rows
     interval = schedule.interval_of(integration, size) else {
+      proof passes_off_scan(rows, window, integration, schedule, size)
       integration += 1
       continue
     }
 
-    for at, outcome in outcomes { rows[at].add(outcome, interval) }
-    if interval.end * size <= window.end { close(edit rows, interval, report) }
+    proof enters_interval(rows, window, integration, interval, schedule, size)
+    add_outcomes(edit rows, outcomes, interval)
+    prove every track: Track {
+      if track.leads_into(old rows, outcomes, window, schedule, size) {
+        track.is_in(rows, track.until(interval.first, interval.end, window.end))
+      }
+    }
+
+    if interval.end * size <= window.end {
+      proof is_over_by(interval, window.end)
+      close(edit rows, interval, report)
+    }
+
+    proof leaves_interval(rows, window, integration, interval, schedule, size)
     integration = interval.end
   }
 }
@@ -41,24 +145,131 @@ pub fn finish<E>(
   size: IntegrationSize,
   report: fn(Interval, Row) fails E,
 ) {
-  if schedule.interval_of(end / size, size) is some(interval) { close(edit rows, interval, report) }
+  proved require are_distinct(rows)
+  claim before write(interval, baseline, row, _) {
+    schedule.has(interval, size)
+      and row.baseline == baseline
+      and (any own in old rows { own.baseline == baseline })
+      and every track: Track {
+        if track.baseline == baseline and track.ends_at(end, old rows, schedule, size) {
+          row.holds(track.totals(interval.first, interval.end))
+        }
+      }
+  }
+
+  claim every track: Track {
+    every interval: Interval {
+      if succeeds and track.ends_at(end, old rows, schedule, size) {
+        write(interval, track.baseline).calls.size == Int(
+          schedule.has(interval, size) and interval.end * size > end and track.has_row(interval)
+        )
+      }
+    }
+  }
+
+  prove every track: Track {
+    every interval: Interval {
+      if track.size == size and track.is_over(end) and interval.first > end / size {
+        not track.has_row(interval)
+      }
+    }
+  } by {
+    nothing_is_left(track, interval.first, interval.end, end)
+  }
+
+  if schedule.interval_of(end / size, size) is some(interval) {
+    proof is_over_by(interval, end)
+    close(edit rows, interval, report)
+  }
+}
+
+fn add_outcomes(edit rows: List<Row>, outcomes: [Outcome], interval: Interval) {
+  proved require rows.size == outcomes.size
+  claim have_same_baselines(rows, old rows)
+  claim if succeeds {
+    every at, outcome in outcomes { has_gained(rows[at], (old rows)[at], outcome, interval) }
+  }
+
+  for at, outcome in outcomes {
+    invariant have_same_baselines(rows, old rows)
+    invariant every done in 0..at {
+      has_gained(rows[done], (old rows)[done], outcomes[done], interval)
+    }
+
+    invariant every later in at..rows.size { identical(rows[later], (old rows)[later]) }
+
+    rows[at].add(outcome, interval)
+  }
 }
 
 fn Row.add(edit self, outcome: Outcome, interval: Interval) {
+  claim @baseline == old @baseline
+  claim if succeeds { has_gained(self, old self, outcome, interval) }
+
   Outcome { kept, discards, .. } = outcome
   first = kept.partition_point(each => each.integration < interval.first)
   end = kept.partition_point(each => each.integration < interval.end)
-  for each in kept[first..end] {
-    @kept = @kept.checked_add(each.visibility) else fail TooLarge { baseline: @baseline }
+  for at in first..end {
+    invariant @baseline == old @baseline and @discarded == old @discarded
+    invariant @kept.integrations == old @kept.integrations + at - first
+    invariant if (old @kept.total).is_whole() and are_whole(kept) {
+      @kept.total.is_whole()
+        and @kept.total.sum() == (old @kept.total).sum().plus(sum_of(kept, first, at))
+    }
+
+    @kept = @kept.checked_add(kept[at].visibility) else fail TooLarge { baseline: @baseline }
   }
 
-  @discarded += discards.partition_point(each => each.integration < interval.end)
-    - discards.partition_point(each => each.integration < interval.first)
+  first_discard = discards.partition_point(each => each.integration < interval.first)
+  end_discard = discards.partition_point(each => each.integration < interval.end)
+  @discarded += end_discard - first_discard
+  prove every track: Track {
+    every window: Span {
+      if track.explains(outcome, window) {
+        are_whole(kept)
+          and first <= end
+          and track.until(interval.first, interval.end, window.end)
+            == track.until(interval.first, interval.end, window.start).plus(Totals {
+              sum: sum_of(kept, first, end),
+              kept: end - first,
+              discarded: end_discard - first_discard,
+            })
+      }
+    }
+  } by {
+    if track.explains(outcome, window) {
+      window_adds(
+        track, outcome, window, interval.first, interval.end, first, end, first_discard,
+        end_discard,
+      )
+    }
+  }
 }
 
 fn close<E>(edit rows: List<Row>, interval: Interval, report: fn(Interval, Row) fails E) {
-  for edit row in rows {
-    if row.kept.integrations > 0 or row.discarded > 0 { report(interval, row) }
-    row = Row { baseline: row.baseline }
+  proved require are_distinct(rows)
+  claim have_same_baselines(rows, old rows)
+  claim before write(written, baseline, row, _) {
+    written == interval and baseline == row.baseline and any own in old rows { identical(own, row) }
   }
+
+  claim if succeeds {
+    (every row in rows { row.holds(Totals {}) }) and has_closed(old rows, interval)
+  }
+
+  for at in 0..rows.size {
+    invariant have_same_baselines(rows, old rows)
+    invariant every done in 0..at { rows[done].holds(Totals {}) }
+    invariant every later in at..rows.size { identical(rows[later], (old rows)[later]) }
+    invariant has_closed((old rows)[..at], interval)
+
+    row = rows[at]
+    if row.kept.integrations + row.discarded > 0 { write(interval, row.baseline, row, report) }
+    rows[at] = Row { baseline: row.baseline }
+  }
+}
+
+// The claims count the calls of this function by interval and baseline.
+fn write<E>(interval: Interval, _baseline: Baseline, row: Row, report: fn(Interval, Row) fails E) {
+  report(interval, row)
 }

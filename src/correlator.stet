@@ -3,7 +3,7 @@ part proofs/correlator
 
 import cores
 import tasks
-import ./averages { Row }
+import ./averages { Track, Row }
 import ./baselines { AntennaCount, Baseline }
 import ./flags { Cause }
 import ./integrate {
@@ -76,6 +76,31 @@ pub fn run<E>(
     }
   }
 
+  // Each row is one of the schedule's intervals, and has just what its baseline has there.
+  claim before averages.write(interval, baseline, row, _) {
+    selection.schedule is some(schedule)
+      and schedule.has(interval, recording.integration)
+      and row.baseline == baseline
+      and shared_span(recording, baseline) is not none
+      and every track: Track {
+        if track.baseline == baseline and is_track_of(track, recording, selection) {
+          row.holds(track.totals(interval.first, interval.end))
+        }
+      }
+  }
+
+  // A run that succeeds has written a row once for each interval and baseline that has anything.
+  claim every track: Track {
+    every interval: Interval {
+      if succeeds
+          and selection.schedule is some(schedule)
+          and is_track_of(track, recording, selection) {
+        averages.write(interval, track.baseline).calls.size
+          == Int(schedule.has(interval, recording.integration) and track.has_row(interval))
+      }
+    }
+  }
+
   // No time goes on a window in which nothing was recorded.
   claim before read_window(_, span) {
     any stream in recording.streams { stream.span is some(taken) and taken.overlaps(span) }
@@ -87,6 +112,7 @@ pub fn run<E>(
     rows = all_progress.map(progress => Row { baseline: progress.baseline })
   }
 
+  proof rows_start_empty(rows, selection)
   max_integrations = max_window_outcomes.ceil_div(max(all_progress.size, 1))
   step = min(max_samples, max_integrations * recording.integration)
 
@@ -101,11 +127,36 @@ pub fn run<E>(
       }
     }
 
+    invariant if selection.schedule is not none {
+      has_row_for_each(rows, all_progress) and averages.are_distinct(rows)
+    }
+
+    invariant every track: Track {
+      if selection.schedule is some(schedule) and is_track_of(track, recording, selection) {
+        track.is_at(start, rows, schedule) and track.has_written(0, start, schedule)
+      }
+    }
+
     if not tasks.yield_now() { fail Interrupted {} }
 
     // The window takes in the time before its first sample, which may be a whole integration.
     window = read_window(recording, Span { start, end: first + step })
     outcomes = settle_all(all_progress, window, recording, selection)
+    prove every track: Track {
+      every at, progress in all_progress {
+        if is_track_of(track, recording, selection) and progress.baseline == track.baseline {
+          leads_into(window, progress, track.signals, recording.integration, selection)
+            and track.explains(outcomes[at], window.span)
+        }
+      }
+    }
+
+    prove every track: Track {
+      if selection.schedule is some(schedule) and is_track_of(track, recording, selection) {
+        track.leads_into(rows, outcomes, window.span, schedule, recording.integration)
+      }
+    }
+
     all_progress = outcomes.map(outcome => outcome.progress)
     discard_in_order(outcomes.flat_map(outcome => outcome.discards), report)
     if selection.schedule is some(schedule) {
@@ -123,6 +174,12 @@ pub fn run<E>(
   }
 
   if selection.schedule is some(schedule) {
+    prove every track: Track {
+      if is_track_of(track, recording, selection) {
+        track.ends_at(start, rows, schedule, recording.integration)
+      }
+    }
+
     averages.finish(edit rows, start, schedule, recording.integration, report_row)
   }
 }
@@ -156,6 +213,14 @@ spec fn recorded(recording: Recording, baseline: Baseline, signals: Signals) -> 
   baseline.upper < recording.streams.size
     and recording.streams[baseline.lower].recorded(signals.lower)
     and recording.streams[baseline.upper].recorded(signals.upper)
+}
+
+// Whether this describes one of the run's baselines whose antennas recorded together.
+spec fn is_track_of(track: Track, recording: Recording, selection: Selection) -> Bool {
+  identical(track.selection, selection)
+    and track.size == recording.integration
+    and recorded(recording, track.baseline, track.signals)
+    and shared_span(recording, track.baseline) is not none
 }
 
 // When both of the baseline's antennas were recording.
@@ -192,11 +257,14 @@ fn next_sample(recording: Recording, start: Size) -> Size? {
 // Leaves out a baseline whose antennas never recorded at the same time.
 fn starting_progress(recording: Recording) -> List<Progress> {
   claim follows_each_baseline(result, recording)
+  claim are_in_order(result)
   claim every progress in result { progress.unfinished.holds(visibility.Sum {}) }
 
   var all_progress = List<Progress>()
   for number, baseline in baselines.all(recording.antennas()) {
     invariant follows_first_baselines(all_progress, recording, number)
+    invariant are_in_order(all_progress)
+    invariant every progress in all_progress { progress.baseline.number() < number }
 
     proof only_one_has_number(baseline)
     lower = recording.streams[baseline.lower].span else continue
@@ -259,6 +327,12 @@ fn settle_all(
     }
   }
 
+  claim if succeeds {
+    every at, outcome in result {
+      is_explained(outcome, all_progress[at], window, recording.integration, selection)
+    }
+  }
+
   claim if succeeds { has_kept_window(recording, selection, window.span) }
   claim if succeeds {
     follows_each_baseline(result.map(outcome => outcome.progress), recording)
@@ -291,6 +365,7 @@ fn settle(
   selection: Selection,
 ) -> Outcome {
   claim if succeeds { is_outcome_of(result, progress, window, size, selection) }
+  claim if succeeds { is_explained(result, progress, window, size, selection) }
   claim before keep(baseline, integration, visibility, _) {
     baseline == progress.baseline
       and is_kept_in(window.span, progress, integration, size, selection)
@@ -314,6 +389,7 @@ fn settle(
   if not tasks.yield_now() { fail Interrupted {} }
 
   outcome = integrate.advance(progress, window, size, selection)
+  prove is_explained(outcome, progress, window, size, selection)
   for at, kept in outcome.kept {
     invariant has_kept(progress.baseline, outcome.kept[..at])
 

@@ -122,6 +122,8 @@ pub fn advance(
     is_excluded(selection, progress.baseline, discard.integration, size)
   }
 
+  claim result.is_in_order()
+
   // A discard names this baseline, and each of the reasons that apply to it.
   claim every discard in result.discards {
     discard.baseline == progress.baseline and has_its_reasons(discard, selection, size)
@@ -172,6 +174,9 @@ pub fn advance(
       )
     }
 
+    invariant Outcome { kept, discards, progress }.is_in_order()
+    invariant every each in kept { each.integration < integration }
+    invariant every each in discards { each.integration < integration }
     invariant every signals: Signals {
       if window.shows(signals, baseline)
           and progress.is_at(window.span.start, signals, size, selection) {
@@ -290,4 +295,16 @@ pub spec fn starts_in(window: Span, shared: Span, integration: Int, size: Int) -
 pub spec fn ends_in(window: Span, shared: Span, integration: Int, size: Int) -> Bool {
   is_recorded(shared, integration, size)
     and window.has(min((integration + 1) * size, shared.end) - 1)
+}
+
+// Whether each list is in order of integration, with none twice.
+pub spec fn Outcome.is_in_order(self) -> Bool {
+  (every later in 0..@kept.size {
+    every earlier in 0..later { @kept[earlier].integration < @kept[later].integration }
+  })
+    and every later in 0..@discards.size {
+      every earlier in 0..later {
+        @discards[earlier].integration < @discards[later].integration
+      }
+    }
 }

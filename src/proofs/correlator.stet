@@ -255,3 +255,42 @@ proof fn discards_add_up(
       }
   }
 }
+
+spec fn are_in_order(all_progress: [Progress]) -> Bool {
+  every later in 0..all_progress.size {
+    every earlier in 0..later {
+      all_progress[earlier].baseline.number() < all_progress[later].baseline.number()
+    }
+  }
+}
+
+spec fn has_row_for_each(rows: [Row], all_progress: [Progress]) -> Bool {
+  rows.size == all_progress.size
+    and every at, row in rows { row.baseline == all_progress[at].baseline }
+}
+
+spec fn is_explained(
+  outcome: Outcome,
+  progress: Progress,
+  window: Window,
+  size: IntegrationSize,
+  selection: Selection,
+) -> Bool {
+  every track: Track {
+    if track.baseline == progress.baseline
+        and identical(track.selection, selection)
+        and track.size == size
+        and leads_into(window, progress, track.signals, size, selection) {
+      track.explains(outcome, window.span)
+    }
+  }
+}
+
+proof fn rows_start_empty(rows: [Row], selection: Selection) {
+  require every row in rows { row.holds(averages.Totals {}) }
+  claim every track: Track {
+    if selection.schedule is some(schedule) { track.is_at(0, rows, schedule) }
+  } by {
+    if selection.schedule is some(schedule) { averages.starts_empty(track, rows, 0, schedule) }
+  }
+}
