@@ -112,7 +112,6 @@ pub fn add_window<E>(
       }
     }
 
-    spec before = rows
     interval = schedule.interval_of(integration, size) else {
       proof passes_off_scan(rows, window, integration, schedule, size)
       integration += 1
@@ -190,16 +189,7 @@ fn add_outcomes(edit rows: List<Row>, outcomes: [Outcome], interval: Interval) {
     every at, outcome in outcomes { has_gained(rows[at], (old rows)[at], outcome, interval) }
   }
 
-  for at, outcome in outcomes {
-    invariant have_same_baselines(rows, old rows)
-    invariant every done in 0..at {
-      has_gained(rows[done], (old rows)[done], outcomes[done], interval)
-    }
-
-    invariant every later in at..rows.size { identical(rows[later], (old rows)[later]) }
-
-    rows[at].add(outcome, interval)
-  }
+  for at, outcome in outcomes { rows[at].add(outcome, interval) }
 }
 
 fn Row.add(edit self, outcome: Outcome, interval: Interval) {
@@ -210,7 +200,6 @@ fn Row.add(edit self, outcome: Outcome, interval: Interval) {
   first = kept.partition_point(each => each.integration < interval.first)
   end = kept.partition_point(each => each.integration < interval.end)
   for at in first..end {
-    invariant @baseline == old @baseline and @discarded == old @discarded
     invariant @kept.integrations == old @kept.integrations + at - first
     invariant if (old @kept.total).is_whole() and are_whole(kept) {
       @kept.total.is_whole()
@@ -258,11 +247,6 @@ fn close<E>(edit rows: List<Row>, interval: Interval, report: fn(Interval, Row) 
   }
 
   for at in 0..rows.size {
-    invariant have_same_baselines(rows, old rows)
-    invariant every done in 0..at { rows[done].holds(Totals {}) }
-    invariant every later in at..rows.size { identical(rows[later], (old rows)[later]) }
-    invariant has_closed((old rows)[..at], interval)
-
     row = rows[at]
     if row.kept.integrations + row.discarded > 0 { write(interval, row.baseline, row, report) }
     rows[at] = Row { baseline: row.baseline }

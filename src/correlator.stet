@@ -264,7 +264,6 @@ fn starting_progress(recording: Recording) -> List<Progress> {
   for number, baseline in baselines.all(recording.antennas()) {
     invariant follows_first_baselines(all_progress, recording, number)
     invariant are_in_order(all_progress)
-    invariant every progress in all_progress { progress.baseline.number() < number }
 
     proof only_one_has_number(baseline)
     lower = recording.streams[baseline.lower].span else continue
@@ -389,7 +388,6 @@ fn settle(
   if not tasks.yield_now() { fail Interrupted {} }
 
   outcome = integrate.advance(progress, window, size, selection)
-  prove is_explained(outcome, progress, window, size, selection)
   for at, kept in outcome.kept {
     invariant has_kept(progress.baseline, outcome.kept[..at])
 

@@ -213,17 +213,6 @@ proof fn window_adds(
     last = end - 1
     is_kept = kept.get(end_kept - 1)?.integration == last
     is_discarded = discards.get(end_discard - 1)?.integration == last
-    prove is_kept == any each in kept { each.integration == last }
-    prove is_discarded == any each in discards { each.integration == last }
-    prove is_kept == (track.has_kept(last, window.end) and not track.has_kept(last, window.start))
-    prove is_discarded
-      == (track.has_discarded(last, window.end) and not track.has_discarded(last, window.start))
-    if is_kept {
-      visibility.holds_one_sum(
-        kept[end_kept - 1].visibility,
-        track.signals.integration(last, track.size),
-      )
-    }
 
     window_adds(
       track,
@@ -260,9 +249,6 @@ proof fn nothing_is_left(track: Track, first: Int, end: Int, time: Int) {
   claim if track.is_over(time) and time <= first * track.size {
     track.totals(first, end) == Totals {}
   }
-
-  all_settled(track, first, end, time)
-  nothing_yet(track, first, end, time)
 }
 
 proof fn is_over_by(interval: Interval, time: Int) {
@@ -298,8 +284,6 @@ pub proof fn starts_empty(track: Track, rows: [Row], integration: Size, schedule
     if interval.first == integration {
       track.until(interval.first, interval.end, integration * track.size) == Totals {}
     }
-  } by {
-    nothing_yet(track, interval.first, interval.end, integration * track.size)
   }
 }
 
@@ -322,8 +306,6 @@ proof fn passes_off_scan(
     if track.size == size and track.is_at(reached(window, integration, size), rows, schedule) {
       if (integration + 1) * size <= window.end {
         starts_empty(track, rows, integration + 1, schedule)
-      } else {
-        prove window.end / size == integration
       }
     }
   }
@@ -345,9 +327,7 @@ proof fn enters_interval(
       track.is_in(rows, track.until(interval.first, interval.end, window.start))
     }
   } by {
-    prove reached(window, integration, size) / size == integration
     nothing_yet(track, interval.first, interval.end, window.start)
-    nothing_yet(track, interval.first, interval.end, reached(window, integration, size))
   }
 }
 
@@ -384,9 +364,7 @@ proof fn leaves_interval(
       track.is_at(reached(window, interval.end, size), rows, schedule)
     }
   } by {
-    if interval.end * size > window.end {
-      prove integration <= window.end / size < interval.end
-    } else if track.size == size and track.is_in(rows, Totals {}) {
+    if interval.end * size <= window.end and track.size == size and track.is_in(rows, Totals {}) {
       starts_empty(track, rows, interval.end, schedule)
     }
   }

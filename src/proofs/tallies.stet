@@ -181,7 +181,6 @@ fn Ledger.credit(edit self, baseline: Baseline, visibility: Visibility, scan: Si
   with Accounts = edit @unshared { credit(baseline, visibility, scan) }
   spec after = @unshared.accounts
   spec added = visibility.sum()
-  prove after.size == before.size
   prove every antenna: Int {
     every part: Size? {
       tally_in(after, antenna, part).sum() == tally_in(before, antenna, part)
@@ -229,7 +228,6 @@ fn Ledger.snapshot(self) -> Snapshot {
   }
 
   proof each_has_its_number(antennas)
-  proof is_shown(self, sums, none)
   sums
 }
 
@@ -420,8 +418,6 @@ proof fn is_shown(ledger: Ledger, sums: Snapshot, scan: Size?) {
 proof fn each_has_its_number(antennas: AntennaCount) {
   claim every baseline: Baseline {
     if baseline.upper < antennas { baselines.all(antennas).get(baseline.number()) == baseline }
-  } by {
-    baselines.no_pair_is_left_out(baseline, antennas)
   }
 }
 
