@@ -2,7 +2,7 @@
 
 ## Open questions
 
-- **How many scans will a wide array have?** Memory doesn't grow with the rows of `intervals.csv`. But `live.json` has to list every baseline of every scan that has kept anything, so with `--scans`, that file and the sums behind it grow with scans × baselines. Listing only the latest scans there would end that.
+- **How many scans will a wide array have?** The rows of `intervals.csv` are never held in memory. But `live.json` has to list every baseline of every scan that has kept anything, so with `--scans`, that file and the sums behind it grow with scans × baselines, which is the number of rows if there's no `--average`. For 64 antennas and 1,000 scans, that's a file of 170 MB and 150 MB of memory. Listing only the latest scans there would end that.
 
 ## Rules that must always hold
 

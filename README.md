@@ -1,18 +1,26 @@
 # correlate
 
-A correlator for a small radio array. It reads every antenna's stream at once, on all cores, and cross-multiplies each pair over each integration. Each visibility goes into both antennas' gain tallies in one step, and a calibration solver can read the tallies while the run goes on. An integration that's flagged on either antenna of a pair is discarded.
+A correlator for a small radio array. It reads every antenna's stream at once, on all cores, and cross-multiplies each pair over each integration. Each visibility goes into both antennas' gain tallies in one step, and a calibration solver can read the tallies while the run goes on. An integration that's flagged on either antenna of a pair is discarded. It can also average by scan, and by interval within a scan.
 
     stet release -o out/correlate
     python3 example/recording.py tmp/night
-    out/correlate --integration 1000 --flags tmp/night/flags.csv --out tmp/results tmp/night/*.bca
-    cat tmp/results/tallies.csv
+    out/correlate --integration 1000 --flags tmp/night/flags.csv --scans tmp/night/scans.csv \
+      --out tmp/results tmp/night/*.bca
+    cat tmp/results/tallies.csv tmp/results/intervals.csv
 
-That builds it, makes up a recording of three antennas, and prints:
+That builds it, makes up a recording of three antennas that look at two sources, and prints:
 
     antenna,real,imaginary,weight
-    0,2669841,-10945020,16710
-    1,6736025,-10542743,15540
-    2,-2738516,-14506121,16750
+    0,2245795,-9624189,14710
+    1,5815763,-9118343,13500
+    2,-2411098,-12640020,14710
+    scan,source,start,end,baseline,lower,upper,real,imaginary,weight,integrations,discarded
+    0,3C286,0,4000,0,0,1,780.5,-431.54457142857143,1750,2,2
+    0,3C286,0,4000,1,0,2,-391.6043918918919,-826.3148648648648,2960,3,1
+    0,3C286,0,4000,2,1,2,54.77142857142857,-879.4508571428571,1750,2,2
+    1,Cas A,5000,10000,0,0,1,774.0906,-459.2106,5000,5,0
+    1,Cas A,5000,10000,1,0,2,-366.2768,-825.4082,5000,5,0
+    1,Cas A,5000,10000,2,1,2,96.717,-905.6096,5000,5,0
 
 It exits with 1 if the input is bad or the run fails, and with 2 for a wrong command line.
 
@@ -36,6 +44,14 @@ The sample offset is when the stream's first sample was taken, and can be at mos
     1,2500,3200,pointing
     2,3900,3950,interference
 
+**A scan list,** with `--scans`, in CSV. Its rows may come in any order, and scans are numbered from 0 in order of time.
+
+    source,start,end
+    3C286,0,4000
+    Cas A,4500,10000
+
+An integration belongs to a scan if its whole period lies inside it, and any other is discarded as `off scan`. Sources may repeat, and scans may touch or lie beyond the recording. The list is refused if it has no header or no scans, an empty source, scans that overlap, a scan with no whole integration, or a cell with a line break.
+
 ## What it writes
 
 A visibility is the sum of lower antenna × conjugate(upper antenna) over an integration, and its weight is the number of samples in that sum. A baseline's number is upper × (upper - 1) / 2 + lower.
@@ -44,26 +60,33 @@ A visibility is the sum of lower antenna × conjugate(upper antenna) over an int
 |-|-|
 | `visibilities.csv` | For each baseline, the sum of its kept visibilities divided by their weight, that weight, and how many it kept |
 | `tallies.csv` | For each antenna, the sum of its baselines' kept visibilities, and their weight |
-| `discards.csv` | A row for each discarded integration of a baseline, with all of its reasons |
+| `discards.csv` | A row for each discarded integration of a baseline, with all of its reasons. `off scan` comes last |
+| `intervals.csv` | With `--scans` or `--average`: a row for each interval and baseline that kept or discarded anything there, in order of time and then of baseline. It has the same averages as `visibilities.csv`, and how many were discarded |
 | `live.json` | For the solver: the `tallies` and the `baselines`' sums at one instant, and a `state` of `running`, `finished` or `failed` |
 
-`live.json` is replaced whole every second, or as often as `--every` says. The solver opens it again for each read, and needs no lock. The other files are all there once its state is `finished`. A run refuses a folder that already has any of the four, or that another run is using.
+`--average N` cuts each scan into intervals of N integrations, kept or not, from its first whole one to its last. Without it, each scan is one interval. With `--average` alone, the run is scan 0, with an empty source, from 0 to the end of the last integration that any antenna recorded. The other files always cover the whole run.
+
+With `--scans`, `live.json` also has `scans`: those that have kept anything so far, in order. Each has its `scan` number, its `source`, and its own `tallies` and `baselines`, from the same instant as the whole run's.
+
+`live.json` is replaced whole every second, or as often as `--every` says. The solver opens it again for each read, and needs no lock. The other files are all there once its state is `finished`. A run refuses a folder that already has any of the five, or that another run is using.
 
 ## What's proved, and what's tested
 
 Proved, with where each proof stops:
 - **Baselines.** Each pair of antennas has exactly one baseline number, below n(n-1)/2, with the lower antenna first.
 - **Offsets.** A stream whose sample offset is larger than one integration is never accepted.
-- **Tallies.** A credit adds exactly its visibility to its baseline, changes no other baseline, and leaves each tally equal to the sum of its baselines. It's refused only if a sum would reach 2^53, and then changes nothing. A snapshot has each sum in its right place. This is proved of one credit or snapshot at a time. That the locks keep other cores out meanwhile is only tested.
-- **What's credited.** Even in a run that later fails, each credit is one whole integration that no flag touches on either antenna. It's the exact sum of lower × conjugate(upper) over the moments of that integration at which both files have a sample, so the two samples in a product were taken at the same moment. This assumes that the files don't change during the run, and starts from each stream's header and length, and from the flags, as they were read.
-- **Exactly once.** In a run that succeeds, each integration that both antennas of a baseline recorded is credited once if it has no flag, and is discarded once if it has any. Nothing else is credited or discarded. A discard has its own baseline, and each of its reasons once. The proof stops where a discard is handed over to be written.
+- **Tallies.** A credit adds exactly its visibility to its baseline, in the whole run and in its scan, and changes no other baseline or scan. It leaves each tally equal to the sum of its baselines, in the whole run and in each scan, and the scans adding up to the whole run. It's refused only if a sum would reach 2^53, and then changes nothing. A snapshot has each sum in its right place. This is proved of one credit or snapshot at a time. That the locks keep other cores out meanwhile is only tested.
+- **What's credited.** Even in a run that later fails, each credit is one whole integration that no flag touches on either antenna. With `--scans`, it lies wholly inside one scan, and is credited to that one. It's the exact sum of lower × conjugate(upper) over the moments of that integration at which both files have a sample, so the two samples in a product were taken at the same moment. This assumes that the files don't change during the run, and starts from each stream's header and length, and from the flags and scans, as they were read.
+- **Exactly once.** In a run that succeeds, each integration that both antennas of a baseline recorded is credited once if it has no flag and isn't off scan, and is otherwise discarded once. Nothing else is credited or discarded. A discard has its own baseline, and each of its reasons once. The proof stops where a discard is handed over to be written. Without `--scans`, nothing that was recorded is off scan.
+- **Intervals.** Each integration of a scan is in exactly one of that scan's intervals, which are cut as `--average` says. A row has the exact sum and the number of the integrations that its baseline kept in its interval, and the number that it discarded there. A run that succeeds has one row for each interval and baseline that kept or discarded anything, and no others. So each kept integration is in exactly one row. This assumes the same of the input as a credit does, and stops where a row is handed over to be written.
 - **Frames.** A sample is only ever read from a frame that has the right checksum, antenna and number.
 - **One folder.** A run opens its output folder once, and writes nowhere else.
 
 Only tested:
-- Whenever the sums are read, they balance and are made of whole, unflagged integrations, each counted once, even in a run that fails. Simulations check that at every step, of the sums and of `live.json`, in many orders of the cores and with a failing disk. A script checks it on the built program as a solver would, with flags and late starts.
-- Writing the four files, which includes the averages and the order of the discards. The results equal those of two plain correlators.
-- Opening a stream and working out its length, reading the flag log, and refusing either if it's damaged.
+- Whenever the sums are read, they balance and are made of whole, unflagged integrations, each counted once, even in a run that fails. So do each scan's, and the scans add up to the whole run. Simulations check that at every step, of the sums and of `live.json`, in many orders of the cores and with a failing disk. A script checks it on the built program as a solver would, with flags, scans and late starts.
+- Writing the five files, which includes the averages, the order of the discards and of the intervals' rows, and which scans `live.json` lists. The results equal those of two plain correlators.
+- Opening a stream and working out its length, reading the flag log and the scan list, and refusing any of them if it's damaged.
+- That memory doesn't grow with the number of intervals. With `--scans` it does grow with `live.json`, by about 70 bytes for each baseline of each scan that the run has reached.
 - Refusing a stream that's written over during the run.
 - That a run on good input succeeds, and that a signal stops it and tells the solver.
 - That a run keeps out of a folder that's in use or has results.

@@ -20,7 +20,7 @@ def write_stream(path, antenna, offset, frame_samples, frames):
 
 
 def write_example(folder):
-    """Three antennas see one source, each with its own phase, noise and starting time."""
+    """Three antennas see the same sky, each with its own phase, noise and starting time."""
     folder.mkdir(parents=True, exist_ok=True)
     rng = random.Random(1)
     sky = [cmath.rect(30, rng.uniform(0, cmath.tau)) for _ in range(11_000)]
@@ -36,6 +36,7 @@ def write_example(folder):
     (folder / "flags.csv").write_text(
         "antenna,start,end,reason\n1,2500,3200,pointing\n2,3900,3950,interference\n"
     )
+    (folder / "scans.csv").write_text("source,start,end\n3C286,0,4000\nCas A,4500,10000\n")
 
 
 if __name__ == "__main__":
