@@ -2,7 +2,7 @@
 
 ## Open questions
 
-- **How many scans will a wide array have?** The rows of `intervals.csv` are never held in memory. But `live.json` has to list every baseline of every scan that has kept anything, so with `--scans`, that file and the sums behind it grow with scans × baselines, which is the number of rows if there's no `--average`. For 64 antennas and 1,000 scans, that's a file of 170 MB and 150 MB of memory. Listing only the latest scans there would end that.
+- **May a delay take a stream's offset past one integration?** The delay is added to the sample offset, and SPEC.md says that an offset is never larger than one integration. The ticket on delays neither lifts that rule nor lists this among its refusals. So the rule stands, and such a table is refused, as the same offset in a rewritten header would be. This matters with short integrations, and for a stream that already starts a whole integration late, which can take no delay at all.
 
 ## Rules that must always hold
 
@@ -10,11 +10,13 @@
 2. An integration that's flagged on either antenna adds nothing to any tally or average, and nor does one that's off scan. Every other integration adds exactly once. Nobody sees part of one.
 3. The discard report lists each discarded integration of a baseline once, however many flags it has, and whether or not it's also off scan.
 4. Each pair of antennas has exactly one baseline number, below n(n-1)/2, and the lower antenna comes first.
-5. No stream whose sample offset is larger than one integration is ever correlated.
+5. No stream whose sample offset, with its delay added, is larger than one integration is ever correlated.
 6. Only samples that were taken at the same moment are multiplied, and never ones from a damaged frame.
 7. A run never replaces another run's files.
 8. Each kept integration is in exactly one row of `intervals.csv`, the one for its baseline and time, so a baseline's rows add up to its whole-run sums.
 9. Whenever the solver reads, each scan's tallies equal the sums of that scan's baselines, and the scans add up to the whole run.
+10. Each delay moves its own antenna's samples by exactly that much, on every baseline that includes it, and moves no other antenna's.
+11. The recordings themselves are never changed.
 
 ## Other rules
 
@@ -41,7 +43,10 @@
 - An integration that's off scan is in no interval, so no row of `intervals.csv` counts it as discarded.
 - An interval keeps its own `start` and `end`, even if the recording stops before that.
 - Scans that share a sample overlap, even if they share no integration. A source of only spaces is empty, and a line break is refused in any cell of the scan list, including the header and extra columns.
+- `live.json` lists every scan that has kept anything, since the solver needs the earlier calibrators. So with `--scans`, that file and the memory behind it grow with scans × baselines, by about 70 bytes of memory for each. For 64 antennas and 1,000 scans, that's a file of 170 MB and 150 MB of memory.
 - With `--average` alone, `live.json` has no `scans`. If nothing was recorded, `intervals.csv` has just its header.
+- A delay can carry an antenna's last samples into a later integration. With `--average` alone, the run's one scan then goes on to the end of that one.
+- An antenna that's listed twice in the table of delays is refused even if both rows agree, and a delay that's too large is refused even if its antenna recorded nothing. A line break is refused in any cell, including the header and extra columns.
 - Sums are whole numbers, and are never rounded. A run fails if one would reach 2^53, even just a scan's or an interval's, which takes at least 2^38 products. So an integration can have at most 2^37 samples.
 - A run keeps to the folder that it started in, even if that's renamed or a link to it is changed. It fails if the folder is removed.
 - If `live.json` can't be updated, the run fails. After a failure, Ctrl-C, SIGTERM or SIGHUP, its state is `failed`. It stays in the folder, along with any result that was already complete, so remove those to run there again. After a kill or a power loss, it still says `running`, and a hidden, partly written file may be left. Input that's refused before the run starts leaves no `live.json`.
