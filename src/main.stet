@@ -1,5 +1,5 @@
-// correlate --integration SAMPLES [--flags FILE] [--scans FILE] [--average N] --out FOLDER
-// STREAM...
+// correlate --integration SAMPLES [--delays FILE] [--flags FILE] [--scans FILE] [--average N]
+// --out FOLDER STREAM...
 import cli
 import error
 import io
@@ -8,6 +8,7 @@ import system
 import ./averages
 import ./baselines { AntennaCount }
 import ./correlator
+import ./delays
 import ./flags { FlagLog }
 import ./integrate { Selection }
 import ./live
@@ -38,6 +39,7 @@ type Interval = Duration where it > 0s, "must be more than 0s"
 // antenna's tally and the discarded integrations.
 data Options {
   integration: IntegrationSize,  // the number of samples in one integration
+  delays: cli.File?,             // the table of cable delays
   flags: cli.File?,              // the flag log
   scans: cli.File?,              // the list of scans
   average: Average?,             // the number of integrations in each row of intervals.csv
@@ -48,6 +50,7 @@ data Options {
 
 Options is cli.Cli {
   integration as "-i --integration SAMPLES",
+  delays as "--delays FILE",
   flags as "-f --flags FILE",
   scans as "--scans FILE",
   average as "--average N",
@@ -62,6 +65,19 @@ table Output   | file: Str {
   discards     | "discards.csv"
   intervals    | "intervals.csv"
   live         | "live.json"
+}
+
+// Opens the streams, and moves each by its antenna's delay.
+fn open_recording(options: Options) -> Recording {
+  var recording = stream.open_all(options.streams.map(file => file.path()), options.integration)
+  path = options.delays?.path() else return recording
+  text = io.read_text(path)
+  by_antenna = delays.parse(text, recording.offsets(), recording.integration) catch e {
+    fail error.other("{path}: {system.unquoted_line("{e}")}")
+  }
+
+  recording.delay(by_antenna)
+  recording
 }
 
 fn read_flags(file: cli.File?, antennas: AntennaCount) -> FlagLog {
@@ -162,7 +178,7 @@ fn run(options: Options) {
   // So every save goes to the one folder that was reserved.
   claim io.Folder.open_or_create.calls.size <= 1
 
-  recording = stream.open_all(options.streams.map(file => file.path()), options.integration)
+  recording = open_recording(options)
   log = read_flags(options.flags, recording.antennas())
   selection = Selection { log, schedule: read_schedule(options, recording) }
   folder = io.Folder.open_or_create(options.out.path())

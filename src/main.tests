@@ -22,16 +22,24 @@ fn with_recording(scene: fn()) {
 // The files of the ticket "Average by scan and by interval".
 fn with_scanned_night(scene: fn()) {
   scenarios.run(main, autostart: false, () => {
-    write_file("a.bca", record(0, 0, 13, [
-      3, 4, 2, 4, 1, 3, 3, 3, 2, 1, 3, 2, 3, 1, 2, 3, 0, 4, 0, 2, 2, 0, 4, 3, 3, 1,
-    ]))
-    write_file("b.bca", record(1, 0, 12, [
-      1, 1, 2, 2, 0, 0, 4, 2, 3, 0, 3, 4, 4, 4, 0, 4, 2, 3, 0, 0, 4, 0, 3, 3,
-    ]))
+    write_streams([0, 0, 0])
     write_file("scans.csv", "source,start,end\nCas A,7,12\n3C286,0,7\n")
     write_file("flags.csv", "antenna,start,end,reason\n1,2,3,pointing\n0,7,8,interference\n")
     scene()
   })
+}
+
+// The streams that the tickets' cases use.
+fn write_streams(offsets: [u64; 3]) {
+  write_file("a.bca", record(0, offsets[0], 13, [
+    3, 4, 2, 4, 1, 3, 3, 3, 2, 1, 3, 2, 3, 1, 2, 3, 0, 4, 0, 2, 2, 0, 4, 3, 3, 1,
+  ]))
+  write_file("b.bca", record(1, offsets[1], 12, [
+    1, 1, 2, 2, 0, 0, 4, 2, 3, 0, 3, 4, 4, 4, 0, 4, 2, 3, 0, 0, 4, 0, 3, 3,
+  ]))
+  write_file("c.bca", record(2, offsets[2], 15, [
+    4, 4, 0, 0, 3, 1, 2, 0, 1, 3, 2, 1, 2, 1, 2, 4, 1, 3, 2, 0, 1, 0, 2, 2, 1, 0, 4, 0, 3, 4,
+  ]))
 }
 
 fn read_lines(path: Str) -> List<Text> {
@@ -228,6 +236,67 @@ test "a bad scan list is refused before anything is written" with scenarios {
   })
 }
 
+test "a delay moves its antenna's samples, and a table with no rows moves none" with scenarios {
+  with_scanned_night(() => {
+    (rows, tally) = each(("1,2\n", "99,22,11"), ("", "129,-3,12"))
+    write_file("delays.csv", "antenna,delay\n" + rows)
+    expect run_command("-i 4 --delays delays.csv -o out a.bca b.bca") == CommandResult {}
+    expect read_lines("out/tallies.csv")[1..] == ["0,{tally}", "1,{tally}"]
+  })
+}
+
+test "delays add to the offsets, and flags and scans stay on the array's clock" with scenarios {
+  with_scanned_night(() => {
+    write_streams([0, 2, 1])
+    write_file("delays.csv", "antenna,delay,cable\n2, 2 ,north\n0,0,hut\n1,1,east\n")
+    write_file("flags.csv", "antenna,start,end,reason\n1,7,8,interference\n")
+    write_file("scans.csv", "source,start,end\n3C286,0,12\n")
+    expect run_command(
+      "-i 4 --delays delays.csv -f flags.csv --scans scans.csv -o out c.bca a.bca b.bca"
+    ) == CommandResult {}
+    expect read_lines("out/tallies.csv")[1..] == ["0,122,3,14", "1,104,20,10", "2,132,11,14"]
+    expect read_lines("out/discards.csv")[1..] == [
+      "1,4,8,0,0,1,antenna 1 interference",
+      "1,4,8,2,1,2,antenna 1 interference",
+      "3,12,16,0,0,1,off scan",
+      "3,12,16,1,0,2,off scan",
+      "3,12,16,2,1,2,off scan",
+    ]
+  })
+}
+
+test "with --average alone, the run's scan goes on to the last delayed sample" with scenarios {
+  with_scanned_night(() => {
+    write_file("delays.csv", "antenna,delay\n0,4\n1,4\n")
+    expect run_command("-i 4 --delays delays.csv --average 9 -o out a.bca b.bca")
+      == CommandResult {}
+    expect read_lines("out/intervals.csv")[1..] == ["0,,0,20,0,0,1,10.75,-0.25,12,3,0"]
+  })
+}
+
+test "a bad table of delays is refused before anything is written" with scenarios {
+  with_scanned_night(() => {
+    write_streams([0, 2, 0])
+    for (listed, message) in [
+      ("1,2\n", "the first line has to be antenna,delay"),
+      ("antenna,delay\n1,1\n0,0\n1,1\n", "line 4: antenna 1 is already on line 2"),
+      ("antenna,delay\n2,1\n", "line 2: there's no stream for antenna 2"),
+      ("antenna,delay\n1,-1\n", "delay: must be at least 0, and not too large, on line 2"),
+      ("antenna,delay\n1,1.5\n", "delay: must be a whole number, on line 2"),
+      ("antenna,delay,note\n0,1,\"\n1,2,\"\n", "line 2: a cell has a line break"),
+      (
+        "antenna,delay\n0,4\n1,3\n",
+        "line 3: the delay makes the sample offset 5, which is larger than one integration, 4",
+      ),
+    ] {
+      write_file("delays.csv", listed)
+      expect run_command("-i 4 --delays delays.csv -o out a.bca b.bca")
+        == refusal(`"delays.csv": ` + message)
+      expect not main_host().run_function(() => io.exists("out"))
+    }
+  })
+}
+
 test "a wrong command line exits with 2" with scenarios {
   with_recording(() => {
     for arguments in [
@@ -253,8 +322,10 @@ test "an option that's given twice is refused, so no flag log is ignored" with s
       "--every 2s",
       "--scans more",
       "--average 3",
+      "--delays more",
     )
-    ended = run_command("-i 2 -f flags --scans scans --average 1 -o out --every 1s {again} a b")
+    once = "-i 2 --delays delays -f flags --scans scans --average 1 -o out --every 1s"
+    ended = run_command("{once} {again} a b")
     expect ended.exit_code == 2
     expect ended.stderr.contains("was given twice")
   })

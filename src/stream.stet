@@ -11,9 +11,9 @@ import ./visibility { Block, IntegrationSize, sample_bytes }
 pub type Stream {
   file: io.File,
   opened: io.Stat,
-  last_checksum: List<u8>,  // what the file ended with when it was opened
-  pub readonly header: Header,
-  pub readonly span: Span?,  // when its samples were taken, or none if it has no frames
+  last_checksum: List<u8>,      // what the file ended with when it was opened
+  pub readonly header: Header,  // the file's, with any delay added to its offset
+  pub readonly span: Span?,     // when its samples were taken, or none if it has no frames
 }
   claim if @span is some(taken) { taken.start == @header.offset }
 
@@ -175,6 +175,12 @@ pub fn Stream.read(self, window: Span) -> Block? {
   block
 }
 
+// Makes each sample count as taken this much later.
+fn Stream.delay(edit self, samples: Size) {
+  @header.offset += samples
+  @span = @span.map(taken => Span { start: taken.start + samples, end: taken.end + samples })
+}
+
 pub type BadArray = repeated(antenna: Antenna, first: Text, second: Text) | missing(antenna: Int)
 
 pub BadArray is Shown {
@@ -192,6 +198,18 @@ pub type Recording { pub readonly streams: List<Stream>, pub readonly integratio
   claim every antenna, stream in @streams { stream.header.antenna == antenna }
 
 pub fn Recording.antennas(self) -> AntennaCount { @streams.size }
+
+pub fn Recording.offsets(self) -> List<Size> { @streams.map(stream => stream.header.offset) }
+
+// Adds each antenna's delay to its sample offset.
+pub fn Recording.delay(edit self, delays: [Size]) {
+  require delays.size == @streams.size
+  require every antenna, stream in @streams {
+    stream.header.offset + delays[antenna] <= @integration
+  }
+
+  for antenna, samples in delays { @streams[antenna].delay(samples) }
+}
 
 // When the last antenna stopped recording, or 0 if none recorded anything.
 pub fn Recording.end(self) -> Size {

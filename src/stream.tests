@@ -26,6 +26,16 @@ test "any window gets just its own samples, placed by the stream's offset" {
   }
 }
 
+test "a delay moves all of its own stream's samples, and no other's" {
+  for antenna in 0..3 { Fs.files["s{antenna}"] = record(antenna, 1, 2, parts) }
+  var recording = open_all(["s2", "s0", "s1"], 4)
+  recording.delay([3, 0, 1])
+  for antenna, start in [4, 1, 2] {
+    expect recording.streams[antenna].read(Span { start: 0, end: 100 })
+      == Block { span: Span { start, end: start + 6 }, bytes: parts.map(part => u8(part)) }
+  }
+}
+
 test "an offset may be one integration, and no more" {
   expect read_whole(record(0, 4, 2, parts))?.span == Span { start: 4, end: 10 }
   offset = each(5, u64.max_value())
