@@ -14,7 +14,7 @@ type Time = Int where 0 <= it <= 30
 type Gap = Int where 0 <= it <= 9
 type AntennaNumber = Int where 0 <= it < 4
 
-// The offset is at most one integration, since the program refuses any other.
+// The offset is at most one integration, even with its delay, since the program refuses any other.
 data Dish { lateness: Time, frame_samples: Small, frames: Time }
 data Fault { antenna: AntennaNumber, start: Time, length: Small, reason: Reason }
 
@@ -29,6 +29,7 @@ data Night {
   seed: u8,
   slots: [Slot; 4]? = none,
   average: Small? = none,
+  cables: [Time; 4]? = none,
 }
 
 // When the last antenna stopped recording.
@@ -36,7 +37,7 @@ fn Night.end(self) -> Size {
   var end = 0
   for antenna in 0..4 {
     samples = @parts(antenna).size / 2
-    if samples > 0 { end = max(end, @offset(antenna) + samples) }
+    if samples > 0 { end = max(end, @start(antenna) + samples) }
   }
 
   end
@@ -61,6 +62,14 @@ fn Night.schedule(self) -> scans.Schedule? {
 
 fn Night.offset(self, antenna: Int) -> Int { @dishes[antenna].lateness % (@size + 1) }
 
+fn Night.delay(self, antenna: Int) -> Size {
+  cables = @cables else return 0
+  cables[antenna] % (@size - @offset(antenna) + 1)
+}
+
+// When the antenna's first sample counts as taken.
+fn Night.start(self, antenna: Int) -> Int { @offset(antenna) + @delay(antenna) }
+
 fn Night.parts(self, antenna: Int) -> List<Int> {
   dish = @dishes[antenna]
   List.filled_by(
@@ -84,7 +93,11 @@ fn Night.run<E>(self, window: Size, report: fn(Discard) fails E) -> List<(Interv
   }))
 
   selection = Selection { log, schedule: @schedule() }
-  recording = stream.open_all(["s0", "s1", "s2", "s3"], @size)
+  var recording = stream.open_all(["s0", "s1", "s2", "s3"], @size)
+  if @cables is not none {
+    recording.delay(List.filled_by(4, antenna => @delay(antenna)))
+  }
+
   var rows = List<(Interval, Row)>()
   run(recording, selection, window, report, (interval, row) => rows.push((interval, row)))
   rows
@@ -102,7 +115,7 @@ fn Night.visibility(self, lower: Int, upper: Int, integration: Int) -> Visibilit
   (x, y) = (@parts(lower), @parts(upper))
   var sum = Visibility {}
   for time in integration * @size..(integration + 1) * @size {
-    (i, j) = (2 * (time - @offset(lower)), 2 * (time - @offset(upper)))
+    (i, j) = (2 * (time - @start(lower)), 2 * (time - @start(upper)))
     if not (0 <= i < x.size and 0 <= j < y.size) { continue }
     sum.real += F64(x[i] * y[j] + x[i + 1] * y[j + 1])
     sum.imaginary += F64(x[i + 1] * y[j] - x[i] * y[j + 1])
@@ -257,6 +270,12 @@ test "the size of a window changes nothing" {
   discards = stormy.correlate(each(1..18))
   expect discards.size == 5
   expect (tallies.snapshot(4), discards) == stormy.expected()
+}
+
+test "a delay moves its antenna on every baseline, wherever the windows end" {
+  night = Night { ..stormy, cables: [3, 0, 1, 2] }
+  discards = night.correlate(each(1..18))
+  expect (tallies.snapshot(4), discards) == night.expected()
 }
 
 // Its scans are from 0 to 7, 7 to 10, 12 to 17 and 26 to 28. So integrations 3 and 5 are off scan,

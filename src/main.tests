@@ -1,9 +1,10 @@
 // These tests run the real main on a simulated machine.
+import arrays
 import json
 import sim
 import system { FakeDisk }
 import server/scenarios {
-  CommandResult, main_host, read_file, run_command, start_command, write_file,
+  CommandResult, main_host, read_file, read_file_bytes, run_command, start_command, write_file,
 }
 import ./helpers { record }
 
@@ -271,6 +272,42 @@ test "with --average alone, the run's scan goes on to the last delayed sample" w
     expect run_command("-i 4 --delays delays.csv --average 9 -o out a.bca b.bca")
       == CommandResult {}
     expect read_lines("out/intervals.csv")[1..] == ["0,,0,20,0,0,1,10.75,-0.25,12,3,0"]
+  })
+}
+
+type Lateness = Int where 0 <= it <= 4
+
+test "a run with delays writes what it would for rewritten headers, or refuses both" (
+  streams: [(Lateness, Lateness); 3],
+) with scenarios {
+  with_scanned_night(() => {
+    options = "-i 6 -f flags.csv " + each("--average 2", "--scans scans.csv")
+    write_file("scans.csv", "source,start,end\n3C286,5,18\n")
+    write_streams(arrays.map(streams, ((offset, delay)) => u64(offset + delay)))
+    rewritten = run_command("{options} -o rewritten c.bca a.bca b.bca")
+
+    write_streams(arrays.map(streams, ((offset, _)) => u64(offset)))
+    rows = [1, 2, 0].map(antenna => "{antenna},{streams[antenna].1}\n")
+    write_file("delays.csv", "antenna,delay\n" + rows.join(""))
+    delayed = run_command("{options} --delays delays.csv -o delayed c.bca a.bca b.bca")
+
+    exit_code: u8 = if streams.all(((offset, delay)) => offset + delay <= 6) { 0 } else { 1 }
+    expect (delayed.exit_code, rewritten.exit_code) == (exit_code, exit_code)
+    expect results("delayed") == results("rewritten")
+    expect read_file("delayed/live.json") == read_file("rewritten/live.json")
+  })
+}
+
+test "no recording is changed, even one in the folder for the results" with scenarios {
+  with_scanned_night(() => {
+    name = each("b.bca", "live.json", "tallies.csv")
+    (first, second) = (record(0, 0, 1, [1, 2, 3, 4]), record(1, 0, 1, [5, 6, 7, 8]))
+    write_file("a.bca", first)
+    write_file("out/{name}", second)
+    write_file("delays.csv", "antenna,delay\n0,2\n1,1\n")
+    ended = run_command("-i 4 --delays delays.csv -o out a.bca out/{name}")
+    expect ended.exit_code == if name == "b.bca" { 0 } else { 1 }
+    expect read_file_bytes("a.bca") == first and read_file_bytes("out/{name}") == second
   })
 }
 

@@ -33,6 +33,12 @@ def check(name, antennas, frames, size, max_megabytes, options=()):
 os.environ["STET_CORES"] = "4"
 check("long", antennas=3, frames=10_000, size=1 << 37, max_megabytes=60)
 
+# The longest delay that there can be, on every antenna, loses no sample and takes no time.
+delays = [f"{antenna},{1 << 37}\n" for antenna in range(3)]
+pathlib.Path("delays.csv").write_text("antenna,delay\n" + "".join(delays))
+options = ["--delays", "delays.csv"]
+check("delayed", antennas=3, frames=1000, size=1 << 37, max_megabytes=60, options=options)
+
 # Most of these scans lie beyond the recording. Each integration has its own row on each baseline.
 scans = [f"target,{start},{start + 100_000}\n" for start in range(0, 2_000_000_000, 100_000)]
 pathlib.Path("scans.csv").write_text("source,start,end\n" + "".join(scans))

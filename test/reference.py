@@ -52,9 +52,9 @@ def numbers(cells):
     return [float(cell) if cell else None for cell in cells]
 
 
-def check(name, antennas, samples, size, has_scans=False, average=None):
+def check(name, antennas, samples, size, has_scans=False, average=None, has_delays=False):
     rng = random.Random(name)
-    voltages, flags, paths = [], [], []
+    voltages, flags, delays, paths = [], [], [], []
     for antenna in range(antennas):
         offset = rng.choice([0, size, rng.randint(0, size)])
         frame_samples = rng.choice([1, 7, 1000, min(samples, 65535)])
@@ -62,7 +62,10 @@ def check(name, antennas, samples, size, has_scans=False, average=None):
         paths.append(f"{name}{antenna}.bca")
         write_stream(paths[-1], antenna, offset, frame_samples, frames)
         parts = struct.iter_unpack("bb", b"".join(frames))
-        voltages.append([None] * offset + [complex(*part) for part in parts])
+        delay = rng.choice([size - offset, rng.randint(0, size - offset)]) if has_delays else 0
+        if delay:
+            delays.append((antenna, delay))
+        voltages.append([None] * (offset + delay) + [complex(*part) for part in parts])
         start = rng.randrange(samples)
         flags.append((antenna, start, start + rng.randint(1, samples // 20), "pointing"))
 
@@ -76,8 +79,15 @@ def check(name, antennas, samples, size, has_scans=False, average=None):
         command += ["--scans", f"{name}-scans.csv"]
     if average:
         command += ["--average", str(average)]
+    if has_delays:
+        assert delays, name
+        with open(f"{name}-delays.csv", "w") as file:
+            csv.writer(file).writerows([("antenna", "delay"), *rng.sample(delays, len(delays))])
+        command += ["--delays", f"{name}-delays.csv"]
     intervals = cut(scans, size, average)
+    recordings = [pathlib.Path(path).read_bytes() for path in paths]
     subprocess.run(command, check=True)
+    assert [pathlib.Path(path).read_bytes() for path in paths] == recordings, name
 
     pairs = [(lower, upper) for upper in range(antennas) for lower in range(upper)]
     averages, discards, by_row = [], [], {}
@@ -128,3 +138,5 @@ check("longer_than_a_window", antennas=3, samples=1_200_000, size=300_001)
 check("scans", antennas=12, samples=5_000, size=30, has_scans=True)
 check("intervals", antennas=6, samples=40_000, size=1, has_scans=True, average=7)
 check("intervals_across_windows", antennas=3, samples=700_000, size=30_001, average=4)
+check("delays", antennas=12, samples=5_000, size=30, has_scans=True, has_delays=True)
+check("delays_across_windows", antennas=3, samples=900_000, size=300_001, average=2, has_delays=True)
