@@ -34,6 +34,11 @@ fn has_line_break(cells: [Text]) -> Bool { cells.any(cell => cell.has('\n') or c
 // Reads a table in CSV, for streams that have these sample offsets. Both the offsets and the delays
 // that it returns are by antenna.
 pub fn parse(text: Str, offsets: [Size], integration: IntegrationSize) -> List<Size> {
+  claim if succeeds {
+    result.size == offsets.size
+      and every antenna, delay in result { delay == 0 or offsets[antenna] + delay <= integration }
+  }
+
   var reader = csv.named_reader(text, ',')
   if not columns.all(column => reader.names.has(column)) { fail BadTable.missing_header }
   if has_line_break(reader.names) { fail BadTable.line_break(reader.line) }

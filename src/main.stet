@@ -69,6 +69,8 @@ table Output   | file: Str {
 
 // Opens the streams, and moves each by its antenna's delay.
 fn open_recording(options: Options) -> Recording {
+  claim never uses files except [files.read]
+
   var recording = stream.open_all(options.streams.map(file => file.path()), options.integration)
   path = options.delays?.path() else return recording
   text = io.read_text(path)
@@ -160,6 +162,17 @@ fn run(options: Options) {
             or any scans.parse(_, _, _) returned parsed { parsed.scans == schedule.scans })
         none => options.scans is none and options.average is none
       }
+  }
+
+  // Each antenna is moved by its own delay in the table, once. With no table, none is moved.
+  claim before correlator.run(recording, _, _, _, _) {
+    any stream.open_all(_, _) returned opened {
+      if options.delays is none {
+        identical(recording, opened)
+      } else {
+        any delays.parse(_, _, _) returned parsed { recording.lags(opened, parsed) }
+      }
+    }
   }
 
   // Without a list of scans, nothing that was recorded is off scan.

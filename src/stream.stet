@@ -175,8 +175,31 @@ pub fn Stream.read(self, window: Span) -> Block? {
   block
 }
 
-// Makes each sample count as taken this much later.
+// Whether this is the same file as the original, with each of its samples taken that much later.
+pub spec fn Stream.lags(self, original: Stream, delay: Int) -> Bool {
+  @file.name == original.file.name
+    and @header.antenna == original.header.antenna
+    and @header.frame_samples == original.header.frame_samples
+    and @header.offset == original.header.offset + delay
+    and match original.span {
+      some(was) =>
+        @span is some(now) and now.start == was.start + delay and now.end == was.end + delay
+      none => @span is none
+    }
+}
+
 fn Stream.delay(edit self, samples: Size) {
+  claim @lags(old self, samples)
+
+  // The correlator's claims are about what was `recorded`. No sample of that is lost or changed.
+  claim every signal: Block {
+    every moved: Block {
+      if moved.bytes == signal.bytes and moved.span.start == signal.span.start + samples {
+        @recorded(moved) == (old self).recorded(signal)
+      }
+    }
+  }
+
   @header.offset += samples
   @span = @span.map(taken => Span { start: taken.start + samples, end: taken.end + samples })
 }
@@ -201,12 +224,24 @@ pub fn Recording.antennas(self) -> AntennaCount { @streams.size }
 
 pub fn Recording.offsets(self) -> List<Size> { @streams.map(stream => stream.header.offset) }
 
+// Whether each antenna's stream is the original's, moved by that antenna's own delay.
+pub spec fn Recording.lags(self, original: Recording, delays: [Size]) -> Bool {
+  @integration == original.integration
+    and @streams.size == original.streams.size
+    and @streams.size == delays.size
+    and every antenna, stream in @streams {
+      stream.lags(original.streams[antenna], delays[antenna])
+    }
+}
+
 // Adds each antenna's delay to its sample offset.
 pub fn Recording.delay(edit self, delays: [Size]) {
-  require delays.size == @streams.size
-  require every antenna, stream in @streams {
+  proved require delays.size == @streams.size
+  proved require every antenna, stream in @streams {
     stream.header.offset + delays[antenna] <= @integration
   }
+
+  claim @lags(old self, delays)
 
   for antenna, samples in delays { @streams[antenna].delay(samples) }
 }
