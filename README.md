@@ -1,6 +1,6 @@
 # correlate
 
-A correlator for a small radio array. It reads every antenna's stream at once, on all cores, and cross-multiplies each pair over each integration. Each visibility goes into both antennas' gain tallies in one step, and a calibration solver can read the tallies while the run goes on. An integration that's flagged on either antenna of a pair is discarded. It can also average by scan, and by interval within a scan.
+A correlator for a small radio array. It reads every antenna's stream at once, on all cores, and cross-multiplies each pair over each integration. Each visibility goes into both antennas' gain tallies in one step, and a calibration solver can read the tallies while the run goes on. An integration that's flagged on either antenna of a pair is discarded. It can also correct for cable delays, and average by scan and by interval within a scan.
 
     stet release -o out/correlate
     python3 example/recording.py tmp/night
@@ -38,6 +38,16 @@ All times count samples on the array's clock, from 0. With `--integration N`, in
 
 The sample offset is when the stream's first sample was taken, and can be at most one integration. A stream has no end mark, so one that lost whole frames from its end passes for a shorter recording, and only the smaller weights show it.
 
+**A table of cable delays,** with `--delays`, in CSV. Its rows may come in any order, and it may have none.
+
+    antenna,delay
+    1,2
+    2,15
+
+A delay is a whole number of samples, 0 or more. It's added to its antenna's sample offset, so each of that antenna's samples counts as taken that much later. So give the longest cable no delay, and each shorter one the number of samples by which its signal comes sooner. An antenna with no row has no delay. The times of flags, scans and results stay on the array's clock, and the recordings aren't changed.
+
+As in the flag log, there may be more columns, and spaces around a value, but not around a name in the header. The table is refused if it has no header, a negative or fractional delay, an antenna with no stream, an antenna listed twice, or a cell with a line break. It's also refused if a delay makes a stream's sample offset larger than one integration.
+
 **A flag log,** if there is one, in CSV. The reason is `pointing` or `interference`.
 
     antenna,start,end,reason
@@ -74,7 +84,8 @@ With `--scans`, `live.json` also has `scans`: those that have kept anything so f
 
 Proved, with where each proof stops:
 - **Baselines.** Each pair of antennas has exactly one baseline number, below n(n-1)/2, with the lower antenna first.
-- **Offsets.** A stream whose sample offset is larger than one integration is never accepted.
+- **Offsets.** A stream whose sample offset, with its delay added, is larger than one integration is never correlated.
+- **Delays.** Each antenna's samples are all moved by exactly its own delay, and none is lost or changed. Without `--delays`, none is moved. Every baseline is correlated from those same moved streams, so the times below include the delays. This starts from the table as it was read.
 - **Tallies.** A credit adds exactly its visibility to its baseline, in the whole run and in its scan, and changes no other baseline or scan. It leaves each tally equal to the sum of its baselines, in the whole run and in each scan, and the scans adding up to the whole run. It's refused only if a sum would reach 2^53, and then changes nothing. A snapshot has each sum in its right place. This is proved of one credit or snapshot at a time. That the locks keep other cores out meanwhile is only tested.
 - **What's credited.** Even in a run that later fails, each credit is one whole integration that no flag touches on either antenna. With `--scans`, it lies wholly inside one scan, and is credited to that one. It's the exact sum of lower × conjugate(upper) over the moments of that integration at which both files have a sample, so the two samples in a product were taken at the same moment. This assumes that the files don't change during the run, and starts from each stream's header and length, and from the flags and scans, as they were read.
 - **Exactly once.** In a run that succeeds, each integration that both antennas of a baseline recorded is credited once if it has no flag and isn't off scan, and is otherwise discarded once. Nothing else is credited or discarded. A discard has its own baseline, and each of its reasons once. The proof stops where a discard is handed over to be written. Without `--scans`, nothing that was recorded is off scan.
@@ -85,7 +96,8 @@ Proved, with where each proof stops:
 Only tested:
 - Whenever the sums are read, they balance and are made of whole, unflagged integrations, each counted once, even in a run that fails. So do each scan's, and the scans add up to the whole run. Simulations check that at every step, of the sums and of `live.json`, in many orders of the cores and with a failing disk. A script checks it on the built program as a solver would, with flags, scans and late starts.
 - Writing the five files, which includes the averages, the order of the discards and of the intervals' rows, and which scans `live.json` lists. The results equal those of two plain correlators.
-- Opening a stream and working out its length, reading the flag log and the scan list, and refusing any of them if it's damaged.
+- Opening a stream and working out its length, reading the table of delays, the flag log and the scan list, and refusing any of them if it's damaged.
+- That a run with delays writes just what it would if the headers had been rewritten, and that no recording is changed.
 - That memory doesn't grow with the number of intervals. With `--scans` it does grow with `live.json`, by about 70 bytes for each baseline of each scan that the run has reached.
 - Refusing a stream that's written over during the run.
 - That a run on good input succeeds, and that a signal stops it and tells the solver.
@@ -94,4 +106,4 @@ Only tested:
 
 Checked at run time: every frame's checksum and number, that no sum would grow too large to be exact, and that no stream looks written over. That goes by the checksum of the frame that was its last, and by its time of change unless it has grown.
 
-The main claims are on `run` in src/correlator.stet, and on `Ledger` in src/proofs/tallies.stet.
+The main claims are on `run` in src/correlator.stet and in src/main.stet, and on `Ledger` in src/proofs/tallies.stet.
