@@ -1,5 +1,4 @@
 // These tests run the real main on a simulated machine.
-import arrays
 import json
 import sim
 import system { FakeDisk }
@@ -31,7 +30,7 @@ fn with_scanned_night(scene: fn()) {
 }
 
 // The streams that the tickets' cases use.
-fn write_streams(offsets: [u64; 3]) {
+fn write_streams(offsets: [u64]) {
   write_file("a.bca", record(0, offsets[0], 13, [
     3, 4, 2, 4, 1, 3, 3, 3, 2, 1, 3, 2, 3, 1, 2, 3, 0, 4, 0, 2, 2, 0, 4, 3, 3, 1,
   ]))
@@ -283,10 +282,10 @@ test "a run with delays writes what it would for rewritten headers, or refuses b
   with_scanned_night(() => {
     options = "-i 6 -f flags.csv " + each("--average 2", "--scans scans.csv")
     write_file("scans.csv", "source,start,end\n3C286,5,18\n")
-    write_streams(arrays.map(streams, ((offset, delay)) => u64(offset + delay)))
+    write_streams(streams.map(((offset, delay)) => u64(offset + delay)))
     rewritten = run_command("{options} -o rewritten c.bca a.bca b.bca")
 
-    write_streams(arrays.map(streams, ((offset, _)) => u64(offset)))
+    write_streams(streams.map(((offset, _)) => u64(offset)))
     rows = [1, 2, 0].map(antenna => "{antenna},{streams[antenna].1}\n")
     write_file("delays.csv", "antenna,delay\n" + rows.join(""))
     delayed = run_command("{options} --delays delays.csv -o delayed c.bca a.bca b.bca")
