@@ -23,7 +23,8 @@ BadTable is Shown {
       :line_break(line) => "line {line}: a cell has a line break"
       :no_stream(line, antenna) => "line {line}: there's no stream for antenna {antenna}"
       :repeated(line, antenna, other) => "line {line}: antenna {antenna} is already on line {other}"
-      :offset_too_large(line, offset, integration) => "line {line}: the delay makes the sample offset {offset}, which is larger than one integration, {integration}"
+      :offset_too_large(line, offset, integration) =>
+        "line {line}: the delayed offset, {offset}, is larger than one integration, {integration}"
     }
   }
 }

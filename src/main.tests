@@ -322,7 +322,7 @@ test "a bad table of delays is refused before anything is written" with scenario
       ("antenna,delay,note\n0,1,\"\n1,2,\"\n", "line 2: a cell has a line break"),
       (
         "antenna,delay\n0,4\n1,3\n",
-        "line 3: the delay makes the sample offset 5, which is larger than one integration, 4",
+        "line 3: the delayed offset, 5, is larger than one integration, 4",
       ),
     ] {
       write_file("delays.csv", listed)
