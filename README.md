@@ -82,28 +82,31 @@ With `--scans`, `live.json` also has `scans`: those that have kept anything so f
 
 ## What's proved, and what's tested
 
-Proved, with where each proof stops:
+The proofs cover the correlating itself. They start from the streams' headers and lengths, the delays, the flags and the scans as they were read, and assume that the streams don't change during the run. They stop where a sum, a discard or a row is handed over to be written. To *credit* an integration is to add its visibility to its baseline's sum and to both antennas' tallies.
+
+Proved:
 - **Baselines.** Each pair of antennas has exactly one baseline number, below n(n-1)/2, with the lower antenna first.
 - **Offsets.** A stream whose sample offset, with its delay added, is larger than one integration is never correlated.
-- **Delays.** Each antenna's samples are all moved by exactly its own delay, and none is lost or changed. Without `--delays`, none is moved. Every baseline is correlated from those same moved streams, so the times below include the delays. This starts from the table as it was read.
-- **Tallies.** A credit adds exactly its visibility to its baseline, in the whole run and in its scan, and changes no other baseline or scan. It leaves each tally equal to the sum of its baselines, in the whole run and in each scan, and the scans adding up to the whole run. It's refused only if a sum would reach 2^53, and then changes nothing. A snapshot has each sum in its right place. This is proved of one credit or snapshot at a time. That the locks keep other cores out meanwhile is only tested.
-- **What's credited.** Even in a run that later fails, each credit is one whole integration that no flag touches on either antenna. With `--scans`, it lies wholly inside one scan, and is credited to that one. It's the exact sum of lower × conjugate(upper) over the moments of that integration at which both files have a sample, so the two samples in a product were taken at the same moment. This assumes that the files don't change during the run, and starts from each stream's header and length, and from the flags and scans, as they were read.
-- **Exactly once.** In a run that succeeds, each integration that both antennas of a baseline recorded is credited once if it has no flag and isn't off scan, and is otherwise discarded once. Nothing else is credited or discarded. A discard has its own baseline, and each of its reasons once. The proof stops where a discard is handed over to be written. Without `--scans`, nothing that was recorded is off scan.
-- **Intervals.** Each integration of a scan is in exactly one of that scan's intervals, which are cut as `--average` says. A row has the exact sum and the number of the integrations that its baseline kept in its interval, and the number that it discarded there. A run that succeeds has one row for each interval and baseline that kept or discarded anything, and no others. So each kept integration is in exactly one row. This assumes the same of the input as a credit does, and stops where a row is handed over to be written.
-- **Frames.** A sample is only ever read from a frame that has the right checksum, antenna and number.
+- **Delays.** Each antenna's samples are all moved by exactly its own delay, on every baseline, and none is lost or changed. Without `--delays`, none is moved. The times below include the delays.
+- **Frames.** Samples come only from frames that have the right checksum, antenna and number.
+- **What's credited.** Each credit is one whole integration that's flagged on neither antenna, even in a run that later fails. It's the exact sum of lower × conjugate(upper) over the moments of that integration at which both antennas have a sample. With `--scans`, it lies wholly inside one scan, and is credited to that one.
+- **Tallies.** After each credit, every tally equals the sum of its baselines, in the whole run and in each scan, and the scans add up to the whole run. A credit adds exactly its visibility, and changes no other baseline or scan. It's refused only if a sum would reach 2^53, and then changes nothing. Reading the sums gives each under its own antenna, baseline and scan. This is proved of one credit or read at a time. That the locks keep other cores out meanwhile is only tested.
+- **Exactly once.** If the correlating reaches its end, each integration that both antennas of a baseline recorded has been settled once: discarded if it's flagged or off scan, and otherwise credited. Nothing else is credited or discarded. A discard names its baseline, and each of its reasons once. Without `--scans`, nothing that was recorded is off scan.
+- **Intervals.** Each integration of a scan is in exactly one of its intervals, which are cut as `--average` says. A row has the exact sum of what its baseline kept in its interval, and how many integrations it kept and discarded there. If the correlating reaches its end, there's one row for each interval and baseline that kept or discarded anything, and no others. So each kept integration is in exactly one row.
 - **One folder.** A run opens its output folder once, and writes nowhere else.
 
 Only tested:
+- That exit code 0 and the state `finished` mean that the correlating reached its end, and wasn't cut short by a damaged frame or another failure.
 - Whenever the sums are read, they balance and are made of whole, unflagged integrations, each counted once, even in a run that fails. So do each scan's, and the scans add up to the whole run. Simulations check that at every step, of the sums and of `live.json`, in many orders of the cores and with a failing disk. A script checks it on the built program as a solver would, with flags, scans and late starts.
 - Writing the five files, which includes the averages, the order of the discards and of the intervals' rows, and which scans `live.json` lists. The results equal those of two plain correlators.
 - Opening a stream and working out its length, reading the table of delays, the flag log and the scan list, and refusing any of them if it's damaged.
 - That a run with delays writes just what it would if the headers had been rewritten, and that no recording is changed.
 - That memory doesn't grow with the number of intervals. With `--scans` it does grow with `live.json`, by about 70 bytes for each baseline of each scan that the run has reached.
 - Refusing a stream that's written over during the run.
-- That a run on good input succeeds, and that a signal stops it and tells the solver.
+- That a run on good input succeeds, and that a signal stops it and tells the solver. REVIEWS.md has a case where each goes wrong.
 - That a run keeps out of a folder that's in use or has results.
 - After a crash or a disk failure, no file of results is partly written.
 
-Checked at run time: every frame's checksum and number, that no sum would grow too large to be exact, and that no stream looks written over. That goes by the checksum of the frame that was its last, and by its time of change unless it has grown.
+Checked at run time: every frame's checksum and number, that no sum would grow too large to be exact, and that no stream looks written over. A stream looks written over if the frame that was its last has another checksum, or if its time of change is new and it hasn't grown. So a change to the earlier frames of a stream that has grown goes unnoticed.
 
 The main claims are on `run` in src/correlator.stet and in src/main.stet, and on `Ledger` in src/proofs/tallies.stet.
