@@ -463,3 +463,18 @@ test "a run whose folder is moved stays with it, and leaves what takes its place
     expect ended == CommandResult {}
   })
 }
+
+test "an earlier result that's moved into the folder during a run is kept, and fails the run"
+    with scenarios {
+  with_recording(() => {
+    scenarios.set_disk_fault(:slow(1s))
+    process = start_command("-i 2 -o out a b c")
+    scenarios.wait_for(1m, () => state("out") == "running")
+    write_file("out/tallies.csv", "from another night\n")
+
+    expect process.wait_for_exit(10m) == 1
+    expect process.stderr() == refusal(`"out/tallies.csv": it already exists`).stderr
+    expect read_file("out/tallies.csv") == "from another night\n"
+    expect state("out") == "failed"
+  })
+}
