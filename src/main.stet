@@ -33,6 +33,10 @@ claim never uses files except [
   io.Folder.save_with,
 ]
 
+// These two replace whatever has the name, and only live.json is the run's own to replace.
+claim never uses io.Folder.save except [live.Feed.publish]
+claim never uses io.Folder.save_with except [live.Feed.publish]
+
 type Interval = Duration where it > 0s, "must be more than 0s"
 
 // Cross-multiplies every pair of antennas' streams, and writes the averaged visibilities, each

@@ -55,6 +55,10 @@ fn state(folder: Str) -> Text? {
   copy json.parse(try read_file("{folder}/live.json")).at("state").text()
 }
 
+fn hidden_files(folder: Path) -> List<Text> {
+  main_host().run_function(() => io.list_names(folder)).filter(name => name.starts_with("."))
+}
+
 // The sums in live.json, for an array with one baseline.
 fn two_antennas(real: Int, imaginary: Int, weight: Int) -> Text {
   parts = "\"real\":{real},\"imaginary\":{imaginary},\"weight\":{weight}"
@@ -476,5 +480,29 @@ test "an earlier result that's moved into the folder during a run is kept, and f
     expect process.stderr() == refusal(`"out/tallies.csv": it already exists`).stderr
     expect read_file("out/tallies.csv") == "from another night\n"
     expect state("out") == "failed"
+  })
+}
+
+test "no result replaces a file, whenever that file arrives" with scenarios {
+  with_recording(() => {
+    path = "out/{each(Output.visibilities, Output.tallies, Output.discards, Output.intervals).file}"
+    operation = each(1..=max_operations)
+    (ended, has_arrived) = sim.pause_at_file_operation(
+      operation,
+      1m,
+      () => run_command("-i 2 --scans scans -o out a b c"),
+      _ => {
+        if read_file(path) is not none { return false }
+        write_file(path, "another run's")
+        true
+      },
+    )
+
+    if operation == max_operations { expect has_arrived is none }  // So none was left out.
+    if has_arrived != true { return }
+    expect read_file(path) == "another run's"
+    expect ended == refusal("\"{path}\": it already exists")
+    expect state("out") is none | "failed"
+    expect hidden_files("out").is_empty()
   })
 }
