@@ -12,7 +12,7 @@
 4. Each pair of antennas has exactly one baseline number, below n(n-1)/2, and the lower antenna comes first.
 5. No stream whose sample offset, with its delay added, is larger than one integration is ever correlated.
 6. Only samples that were taken at the same moment are multiplied, and never ones from a damaged frame.
-7. A run never replaces another run's files.
+7. No CSV file of results ever replaces a file, whenever that file arrived. A run never starts in a folder that has another run's `live.json`.
 8. Each kept integration is in exactly one row of `intervals.csv`, the one for its baseline and time, so a baseline's rows add up to its whole-run sums.
 9. Whenever the solver reads, each scan's tallies equal the sums of that scan's baselines, and the scans add up to the whole run.
 10. Each delay moves its own antenna's samples by exactly that much, on every baseline that includes it, and moves no other antenna's.
@@ -48,5 +48,6 @@
 - A delay can carry an antenna's last samples into a later integration. With `--average` alone, the run's one scan then goes on to the end of that one.
 - An antenna that's listed twice in the table of delays is refused even if both rows agree, and a delay that's too large is refused even if its antenna recorded nothing. A line break is refused in any cell, including the header and extra columns.
 - Sums are whole numbers, and are never rounded. A run fails if one would reach 2^53, even just a scan's or an interval's, which takes at least 2^38 products. So an integration can have at most 2^37 samples.
+- A file that takes a result's name during a run fails it only when that result is complete, so the work is lost. A run with neither `--scans` nor `--average` ignores an `intervals.csv` that arrives after its start.
 - A run keeps to the folder that it started in, even if that's renamed or a link to it is changed. It fails if the folder is removed.
 - If `live.json` can't be updated, the run fails. After a failure, Ctrl-C, SIGTERM or SIGHUP, its state is `failed`. It stays in the folder, along with any result that was already complete, so remove those to run there again. After a kill or a power loss, it still says `running`, and a hidden, partly written file may be left. Input that's refused before the run starts leaves no `live.json`.

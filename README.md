@@ -80,6 +80,8 @@ With `--scans`, `live.json` also has `scans`: those that have kept anything so f
 
 `live.json` is replaced whole every second, or as often as `--every` says. The solver opens it again for each read, and needs no lock. The other files are all there once its state is `finished`. A run refuses a folder that already has any of the five, or that another run is using.
 
+No CSV file replaces anything. If a file takes one's name during the run, that file is kept, and the run fails and names it. On a disk that has neither hard links nor a rename that refuses to replace, such as some shared folders, one that arrives at the very instant of the save could still be lost. `live.json` is the run's own once it has started, so a file that's then put there under that name is replaced.
+
 ## What's proved, and what's tested
 
 The proofs cover the correlating itself. They start from the streams' headers and lengths, the delays, the flags and the scans as they were read, and assume that the streams don't change during the run. They stop where a sum, a discard or a row is handed over to be written. To *credit* an integration is to add its visibility to its baseline's sum and to both antennas' tallies.
@@ -94,6 +96,7 @@ Proved:
 - **Exactly once.** If the correlating reaches its end, each integration that both antennas of a baseline recorded has been settled once: discarded if it's flagged or off scan, and otherwise credited. Nothing else is credited or discarded. A discard names its baseline, and each of its reasons once. Without `--scans`, nothing that was recorded is off scan.
 - **Intervals.** Each integration of a scan is in exactly one of its intervals, which are cut as `--average` says. A row has the exact sum of what its baseline kept in its interval, and how many integrations it kept and discarded there. If the correlating reaches its end, there's one row for each interval and baseline that kept or discarded anything, and no others. So each kept integration is in exactly one row.
 - **One folder.** A run opens its output folder once, and writes nowhere else.
+- **Nothing replaced.** Every save but `live.json`'s asks the system to refuse a name that's taken.
 
 Only tested:
 - That exit code 0 and the state `finished` mean that the correlating reached its end, and wasn't cut short by a damaged frame or another failure.
@@ -104,7 +107,7 @@ Only tested:
 - That memory doesn't grow with the number of intervals. With `--scans` it does grow with `live.json`, by about 70 bytes for each baseline of each scan that the run has reached.
 - Refusing a stream that's written over during the run.
 - That a run on good input succeeds, and that a signal stops it and tells the solver. REVIEWS.md has a case where each goes wrong.
-- That a run keeps out of a folder that's in use or has results.
+- That a run keeps out of a folder that's in use or has results, and fails without touching a result that arrives at any later step.
 - After a crash or a disk failure, no file of results is partly written.
 
 Checked at run time: every frame's checksum and number, that no sum would grow too large to be exact, and that no stream looks written over. A stream looks written over if the frame that was its last has another checksum, or if its time of change is new and it hasn't grown. So a change to the earlier frames of a stream that has grown goes unnoticed.

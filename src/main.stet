@@ -2,6 +2,7 @@
 // --out FOLDER STREAM...
 import cli
 import error
+import file_changes
 import io
 import sockets
 import system
@@ -29,13 +30,14 @@ claim never uses files except [
   files.read,
   io.Folder.open_or_create,
   io.Folder.lock,
-  io.Folder.save,
   io.Folder.save_with,
+  file_changes.save_many,
+  file_changes.SaveBatch.stage,
 ]
 
-// These two replace whatever has the name, and only live.json is the run's own to replace.
-claim never uses io.Folder.save except [live.Feed.publish]
+// Only live.json is the run's own to replace. Every other save has to find its name free.
 claim never uses io.Folder.save_with except [live.Feed.publish]
+claim before file_changes.SaveBatch.stage(_, _, _, options, _) { options.overwrite is :nothing }
 
 type Interval = Duration where it > 0s, "must be more than 0s"
 
@@ -117,6 +119,17 @@ fn reserve(folder: io.Folder) -> io.Lock {
   lock
 }
 
+// Fails if anything has the name by the time that the file is complete, even if it came after
+// `reserve`. Of the saves that can refuse that, only a batch's takes its bytes a piece at a time.
+fn save_result<E>(
+  folder: io.Folder,
+  output: Output,
+  fill: fn(fn([u8]) fails io.Error) fails E | io.Error,
+) {
+  options = file_changes.SaveOptions { mode: 0o666, overwrite: :nothing }
+  file_changes.save_many(batch => batch.stage(folder, output.file, options, fill))
+}
+
 // There may be too many discards and rows to hold in memory, so they're written as they come.
 fn correlate(
   recording: Recording,
@@ -124,7 +137,7 @@ fn correlate(
   folder: io.Folder,
   add_row: fn(scans.Interval, averages.Row) fails io.Error,
 ) {
-  folder.save_with(Output.discards.file, add => {
+  save_result(folder, :discards, add => {
     add(reports.discards_header)
     correlator.run(
       recording,
@@ -137,7 +150,7 @@ fn correlate(
 
 fn write_results(recording: Recording, selection: Selection, folder: io.Folder) {
   match selection.schedule {
-    some(schedule) => folder.save_with(Output.intervals.file, add => {
+    some(schedule) => save_result(folder, :intervals, add => {
       add(reports.intervals_header)
       correlate(recording, selection, folder, (interval, row) => {
         add(reports.interval_row(interval, row, schedule, recording.integration))
@@ -147,8 +160,8 @@ fn write_results(recording: Recording, selection: Selection, folder: io.Folder) 
   }
 
   sums = tallies.snapshot(recording.antennas())
-  folder.save(Output.visibilities.file, reports.visibilities(sums))
-  folder.save(Output.tallies.file, reports.antenna_tallies(sums))
+  save_result(folder, :visibilities, add => add(reports.visibilities(sums)))
+  save_result(folder, :tallies, add => add(reports.antenna_tallies(sums)))
 }
 
 fn run(options: Options) {

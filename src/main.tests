@@ -73,7 +73,7 @@ fn two_antennas(real: Int, imaginary: Int, weight: Int) -> Text {
 }
 
 // More file operations than a run makes on the recording above.
-const max_operations = 100
+const max_operations = 140
 
 fn refusal(message: Str) -> CommandResult {
   CommandResult { exit_code: 1, stderr: "correlate: {message}\n" }
