@@ -1,4 +1,5 @@
 import system { FakeDisk }
+import tasks
 import ./helpers { record }
 
 with Fs, Disk, FileInfo, FileControl = FakeDisk.new()
@@ -97,6 +98,37 @@ test "a file that another night's is copied over during the run is refused" {
   expect stream.read(Span { start: 0, end: 2 })?.bytes == [0, 1, 2, 3]
   overwrite(record(0, 0, 2, parts.reversed()))
   expect stream.read(Span { start: 2, end: 4 }) fails io.Error { reason: :changed, .. }
+}
+
+// Changes the file's time, and nothing else.
+fn touch() {
+  Fs.time += 1_000_000_000
+  io.open_to_write("a", durable: false).write_at(0, "B")
+}
+
+// Adds bytes as one `write` does on Linux, which isn't in one step. First the file's time changes,
+// and then it grows a page at a time.
+fn append(bytes: [u8], page_bytes: Int, pause: Duration) {
+  touch()
+  for page in bytes.chunks(page_bytes) {
+    _ = tasks.sleep(pause)
+    io.open_to_write("a", durable: false).add(page)
+  }
+}
+
+test "a frame that's being added doesn't fail a read" {
+  longer = record(0, 0, 2, parts + [99, 99, 99, 99])
+  Fs.files["a"] = longer[..74]
+  stream = open("a", 4)
+  (_, block) = tasks.all(
+    () => append(longer[74..], 18, 5ms),
+    () => {
+      _ = tasks.sleep(1ms)
+      stream.read(Span { start: 0, end: 100 })
+    },
+  )
+
+  expect block?.bytes == parts.map(part => u8(part))
 }
 
 type Frames = Int where 1 <= it <= 9
