@@ -133,6 +133,50 @@ test "a frame that's being added doesn't fail a read" {
 
 type Frames = Int where 1 <= it <= 9
 type Part = Int where 0 <= it < 12
+type PageBytes = Int where 8 <= it <= 40
+type Millis = Int where 0 <= it <= 20
+
+// One `write` of whole frames, which comes a while after the last.
+data Append { after: Millis, frames: Frames, page_bytes: PageBytes, pause: Millis }
+
+test "whenever whole frames are added, a stream opens, and every read gives what it had then" (
+  appends: [Append; 3],
+  opens_after: Millis,
+) {
+  all_parts = List.filled_by(4 * (3 + appends.sum(each => each.frames)), at => at % 251)
+  whole = record(0, 0, 2, all_parts)
+  Fs.files["a"] = whole[..74]
+  _ = tasks.all(
+    () => for each in appends {
+      _ = tasks.sleep(1ms * each.after)
+      from = Fs.files["a"].size
+      append(whole[from..from + 18 * each.frames], each.page_bytes, 1ms * each.pause)
+    },
+    () => {
+      _ = tasks.sleep(1ms * opens_after)
+      stream = open("a", 4)
+      samples = stream.span?.end else 0
+      expect samples >= 6
+      for _ in 0..20 {
+        expect stream.read(Span { start: 0, end: 100 })?.bytes
+          == all_parts[..2 * samples].map(part => u8(part))
+        _ = tasks.sleep(7ms)
+      }
+    },
+  )
+}
+
+test "a file that's touched, cut or corrected, and doesn't grow, is refused" {
+  Fs.files["a"] = record(0, 0, 2, parts)
+  stream = open("a", 4)
+  match each(0..3) {
+    0 => touch()
+    1 => overwrite(record(0, 0, 2, parts[..8]))
+    else => Change.corrected(0).apply()
+  }
+
+  expect stream.read(Span { start: 0, end: 2 }) fails io.Error { reason: :changed, .. }
+}
 
 // What may happen to a file of three frames while it's being read.
 type Change =
