@@ -17,6 +17,7 @@
 9. Whenever the solver reads, each scan's tallies equal the sums of that scan's baselines, and the scans add up to the whole run.
 10. Each delay moves its own antenna's samples by exactly that much, on every baseline that includes it, and moves no other antenna's.
 11. The recordings themselves are never changed.
+12. Adding whole, valid frames to a stream after a run has started never fails it or changes its results.
 
 ## Other rules
 

@@ -38,6 +38,10 @@ All times count samples on the array's clock, from 0. With `--integration N`, in
 
 The sample offset is when the stream's first sample was taken, and can be at most one integration. A stream has no end mark, so one that lost whole frames from its end passes for a shorter recording, and only the smaller weights show it.
 
+A stream may still be being recorded. A run uses the frames that it had at the start, and whole frames that are added later change nothing. A stream that ends partway through a frame is refused, so a recorder has to write whole frames, and not through a buffer that splits them. One that's written over, cut or only touched while the run still reads it fails the run.
+
+While frames are being added, a stream can look cut off or touched for an instant. So a run gives such a stream about two seconds to finish growing before it fails. A single write that the system holds up for longer than that can still fail the run.
+
 **A table of cable delays,** with `--delays`, in CSV. Its rows may come in any order, and it may have none.
 
     antenna,delay
@@ -105,7 +109,7 @@ Only tested:
 - Opening a stream and working out its length, reading the table of delays, the flag log and the scan list, and refusing any of them if it's damaged.
 - That a run with delays writes just what it would if the headers had been rewritten, and that no recording is changed.
 - That memory doesn't grow with the number of intervals. With `--scans` it does grow with `live.json`, by about 70 bytes for each baseline of each scan that the run has reached.
-- Refusing a stream that's written over during the run.
+- Refusing a stream that's written over, cut or touched during the run, and accepting one that gains whole frames at any moment.
 - That a run on good input succeeds, and that a signal stops it and tells the solver. REVIEWS.md has a case where each goes wrong.
 - That a run keeps out of a folder that's in use or has results, and fails without touching a result that arrives at any later step.
 - After a crash or a disk failure, no file of results is partly written.

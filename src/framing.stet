@@ -71,6 +71,12 @@ pub fn Header.frame_bytes(self) -> Size {
   frame_prefix_bytes + sample_bytes * @frame_samples + checksum_bytes
 }
 
+// The number of frames in a file of this size, or none if it doesn't end where a frame does.
+pub fn Header.frames_in(self, file_bytes: Int) -> Size? {
+  body_bytes = try Size.of(file_bytes - header_bytes)
+  if body_bytes % @frame_bytes() == 0 { body_bytes / @frame_bytes() } else { none }
+}
+
 // Whether this is the stream's frame with this number, and its checksum is right.
 pub spec fn Header.is_intact(self, frame: [u8], number: Int) -> Bool {
   frame.size == 14 + 2 * @frame_samples

@@ -2,6 +2,7 @@
 part proofs/stream
 
 import io
+import tasks
 import ./baselines { Antenna, AntennaCount }
 import ./framing { Header, Problem, checksum_bytes, header_bytes }
 import ./spans { Span }
@@ -25,21 +26,34 @@ pub BadStream is Shown {
 
 fn bad(file: io.File, problem: Problem) -> BadStream { BadStream { name: file.name, problem } }
 
+// Adding frames isn't one step, even in one `write`. The file's time changes first, and then it
+// grows a page at a time. Only waiting tells that from a file that was touched or cut off, so this
+// looks again for about two seconds, and then returns what it sees.
+fn stat_after_append(file: io.File, looks_midway: fn(io.Stat) -> Bool) -> io.Stat {
+  for _ in 0..400 {
+    stat = file.stat()
+    if not looks_midway(stat) { return stat }
+    if tasks.sleep(5ms) is not :woke { fail file.error(:canceled) }
+  }
+
+  file.stat()
+}
+
 fn open(path: Path, integration: IntegrationSize) -> Stream {
   claim if succeeds { result.header.offset <= integration }
 
   file = io.open(path)
-  stat = file.stat()
-  if stat.kind is :folder { fail file.error(:is_folder) }
-  if stat.kind is not :file { fail file.error(:not_file) }
-  if stat.size < header_bytes { fail bad(file, :not_a_stream) }
+  found = file.stat()
+  if found.kind is :folder { fail file.error(:is_folder) }
+  if found.kind is not :file { fail file.error(:not_file) }
+  if found.size < header_bytes { fail bad(file, :not_a_stream) }
 
   bytes = file.read_exact(0, header_bytes) else fail file.error(:changed)
   header = framing.parse_header(bytes, integration) catch problem { fail bad(file, problem) }
-  body_bytes = stat.size - header_bytes
-  if body_bytes % header.frame_bytes() != 0 { fail bad(file, :cut_short) }
+  stat = stat_after_append(file, now => header.frames_in(now.size) is none)
+  frames = header.frames_in(stat.size) else fail bad(file, :cut_short)
 
-  samples = body_bytes / header.frame_bytes() * header.frame_samples
+  samples = frames * header.frame_samples
   span = spans.between(header.offset, header.offset + samples)
   last_checksum = checksum_before(file, stat.size) else fail file.error(:changed)
   Stream { file, opened: stat, last_checksum, header, span }
@@ -52,7 +66,11 @@ fn checksum_before(file: io.File, end: Int) -> List<u8>? {
 // Another recording's frames would pass for this one's. A recorder may go on adding frames, though,
 // so a file that has grown only needs to have the frame that was its last.
 fn Stream.was_overwritten(self) -> Bool {
-  now = @file.stat()
+  now = stat_after_append(
+    @file,
+    seen => seen.size == @opened.size and seen.modified != @opened.modified,
+  )
+
   (now.size <= @opened.size and now.modified != @opened.modified)
     or checksum_before(@file, @opened.size) != @last_checksum
 }
