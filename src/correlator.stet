@@ -106,6 +106,9 @@ pub fn run<E>(
     any stream in recording.streams { stream.span is some(taken) and taken.overlaps(span) }
   }
 
+  // Nor does any go on a baseline that has ended.
+  claim before settle(progress, window, _, _) { window.span.start < progress.shared.end }
+
   var all_progress = starting_progress(recording), start: Size = 0
   var rows = List<Row>()
   if selection.schedule is not none {

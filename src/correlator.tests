@@ -428,6 +428,16 @@ test "a damaged frame fails the run, and leaves the sums sound" {
   expect is_sound(stormy.stages())
 }
 
+test "any damaged frame of any night fails the run" (night: Night, window: Small, place: Time) {
+  night.write_streams()
+  antenna = each(0..4)
+  dish = night.dishes[antenna]
+  if dish.frames % 7 == 0 { return }
+  frame = place % (dish.frames % 7)
+  Fs.files["s{antenna}"][20 + (14 + 2 * dish.frame_samples) * frame + 10] ^= 1
+  expect night.run(window, _ => {}) fails stream.BadStream { problem: :damaged_frame(_), .. }
+}
+
 test "a sum that's too large is the failure, though it interrupts the other baselines" {
   stormy.write_streams()
   tallies.credit(Baseline { lower: 2, upper: 3 }, Visibility { weight: 9_007_199_254_740_991.0 })

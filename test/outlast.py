@@ -51,5 +51,14 @@ def check(options, antennas, left_on):
 
 os.environ["STET_CORES"] = "4"
 short = write_streams("short", antennas=256, frames=1)
-long = write_streams("long", antennas=1, frames=4000)
-check("-i 1000", antennas=256, left_on=1)
+long = write_streams("long", antennas=3, frames=4000)
+
+# The array stops partway through the first scan, or an interval of it, so its rows have to wait.
+pathlib.Path("scans.csv").write_text("source,start,end\n3C286,0,30000000\nCas A,39000000,40000000\n")
+for left_on in (1, 3):
+    for options in ("", "--average 3", "--scans scans.csv", "--scans scans.csv --average 1"):
+        check(f"-i 1000 {options}", antennas=256, left_on=left_on)
+
+# With no baseline left, the number of integrations and of intervals mustn't matter either.
+for options in ("", "--average 3", "--scans scans.csv"):
+    check(f"-i 1 {options}", antennas=4, left_on=1)
