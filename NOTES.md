@@ -36,7 +36,7 @@
 - Discards are in order of integration, and then of baseline.
 - A run needs at least two streams, and they have to be regular files. An antenna that recorded nothing needs a stream with just a header. Frames that are added to a file after the run starts aren't read.
 - A stream that's written over while the run still reads it fails the run, and so does one that's only `touch`ed. Renaming, removing or replacing it by a rename has no effect.
-- A damaged, lost or cut-off frame fails the run, even in an integration that's flagged or off scan, and no results are written.
+- A damaged, lost or cut-off frame fails the run, even in an integration that's flagged or off scan, or after every other stream has ended, and no results are written.
 - No option can be given twice, so several flag logs have to be joined into one.
 - The flag log needs its header line, and may have more columns. A row that ends at or before its start, or names an antenna with no stream, fails the run. One that's past the end of the recording has no effect.
 - A quoted cell in the flag log that has a line break and three or more commas fails the run, since two stray quotes may be hiding a flag there.

@@ -99,6 +99,7 @@ Proved:
 - **Tallies.** After each credit, every tally equals the sum of its baselines, in the whole run and in each scan, and the scans add up to the whole run. A credit adds exactly its visibility, and changes no other baseline or scan. It's refused only if a sum would reach 2^53, and then changes nothing. Reading the sums gives each under its own antenna, baseline and scan. This is proved of one credit or read at a time. That the locks keep other cores out meanwhile is only tested.
 - **Exactly once.** If the correlating reaches its end, each integration that both antennas of a baseline recorded has been settled once: discarded if it's flagged or off scan, and otherwise credited. Nothing else is credited or discarded. A discard names its baseline, and each of its reasons once. Without `--scans`, nothing that was recorded is off scan.
 - **Intervals.** Each integration of a scan is in exactly one of its intervals, which are cut as `--average` says. A row has the exact sum of what its baseline kept in its interval, and how many integrations it kept and discarded there. If the correlating reaches its end, there's one row for each interval and baseline that kept or discarded anything, and no others. So each kept integration is in exactly one row.
+- **Ended baselines.** Once either of a baseline's streams has ended, the baseline isn't taken through any later piece of the recording.
 - **One folder.** A run opens its output folder once, and writes nowhere else.
 - **Nothing replaced.** Every save but `live.json`'s asks the system to refuse a name that's taken.
 
@@ -108,6 +109,7 @@ Only tested:
 - Writing the five files, which includes the averages, the order of the discards and of the intervals' rows, and which scans `live.json` lists. The results equal those of two plain correlators.
 - Opening a stream and working out its length, reading the table of delays, the flag log and the scan list, and refusing any of them if it's damaged.
 - That a run with delays writes just what it would if the headers had been rewritten, and that no recording is changed.
+- That a recorder that's left on costs about what reading its stream does, that a few cost about what their own baselines do, and that a damaged frame there still fails the run.
 - That memory doesn't grow with the number of intervals. With `--scans` it does grow with `live.json`, by about 70 bytes for each baseline of each scan that the run has reached.
 - Refusing a stream that's written over, cut or touched during the run, and accepting one that gains whole frames at any moment.
 - That a run on good input succeeds, and that a signal stops it and tells the solver. REVIEWS.md has a case where each goes wrong.

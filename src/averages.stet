@@ -13,6 +13,10 @@ import ./visibility { IntegrationSize, Sum }
 // What one baseline has in one interval.
 pub data Row { baseline: Baseline, kept: BaselineSum = BaselineSum {}, discarded: Int = 0 }
 
+// The rows of the interval that's under way. They all come in with its first window, so they're in
+// order of baseline, and a baseline that ended before that takes no time.
+pub type Rows = Map<Baseline, Row>
+
 // What a row stands for in a claim.
 pub spec data Totals { sum: Sum = Sum {}, kept: Int = 0, discarded: Int = 0 }
 
@@ -66,19 +70,19 @@ pub spec fn Track.has_row(self, interval: Interval) -> Bool {
 
 // Adds a window's outcomes to their baselines' rows, and reports each interval that ends in it.
 pub fn add_window<E>(
-  edit rows: List<Row>,
+  edit rows: Rows,
   outcomes: [Outcome],
   window: Span,
   schedule: Schedule,
   size: IntegrationSize,
   report: fn(Interval, Row) fails E,
 ) {
-  proved require rows.size == outcomes.size, are_distinct(rows)
-  claim have_same_baselines(rows, old rows)
+  proved require are_keyed(rows), are_distinct(outcomes)
+  claim are_keyed(rows) and come_from(rows, old rows, outcomes)
   claim before write(interval, baseline, row, _) {
     schedule.has(interval, size)
       and row.baseline == baseline
-      and (any own in old rows { own.baseline == baseline })
+      and ((old rows).has(baseline) or has_outcome(outcomes, baseline))
       and every track: Track {
         if track.baseline == baseline
             and track.leads_into(old rows, outcomes, window, schedule, size) {
@@ -97,7 +101,7 @@ pub fn add_window<E>(
   proof intervals_are_apart(schedule, size)
   var integration: Size = window.start / size
   while integration * size < window.end {
-    invariant have_same_baselines(rows, old rows)
+    invariant are_keyed(rows) and come_from(rows, old rows, outcomes)
     invariant integration >= window.start / size
     invariant integration == window.start / size or is_boundary(integration, schedule, size)
     invariant every track: Track {
@@ -120,6 +124,7 @@ pub fn add_window<E>(
 
     proof enters_interval(rows, window, integration, interval, schedule, size)
     add_outcomes(edit rows, outcomes, interval)
+    proof nothing_is_added(window, interval)
     prove every track: Track {
       if track.leads_into(old rows, outcomes, window, schedule, size) {
         track.is_in(rows, track.until(interval.first, interval.end, window.end))
@@ -138,17 +143,17 @@ pub fn add_window<E>(
 
 // Reports the interval that the recording ends in.
 pub fn finish<E>(
-  edit rows: List<Row>,
+  edit rows: Rows,
   end: Size,
   schedule: Schedule,
   size: IntegrationSize,
   report: fn(Interval, Row) fails E,
 ) {
-  proved require are_distinct(rows)
+  proved require are_keyed(rows)
   claim before write(interval, baseline, row, _) {
     schedule.has(interval, size)
       and row.baseline == baseline
-      and (any own in old rows { own.baseline == baseline })
+      and (old rows).has(baseline)
       and every track: Track {
         if track.baseline == baseline and track.ends_at(end, old rows, schedule, size) {
           row.holds(track.totals(interval.first, interval.end))
@@ -182,14 +187,18 @@ pub fn finish<E>(
   }
 }
 
-fn add_outcomes(edit rows: List<Row>, outcomes: [Outcome], interval: Interval) {
-  proved require rows.size == outcomes.size
-  claim have_same_baselines(rows, old rows)
-  claim if succeeds {
-    every at, outcome in outcomes { has_gained(rows[at], (old rows)[at], outcome, interval) }
-  }
+fn add_outcomes(edit rows: Rows, outcomes: [Outcome], interval: Interval) {
+  proved require are_keyed(rows), are_distinct(outcomes)
+  claim are_keyed(rows) and come_from(rows, old rows, outcomes)
+  claim if succeeds { have_gained(rows, old rows, outcomes, interval) }
 
-  for at, outcome in outcomes { rows[at].add(outcome, interval) }
+  for at, outcome in outcomes {
+    invariant are_keyed(rows) and come_from(rows, old rows, outcomes)
+    invariant have_gained(rows, old rows, outcomes[..at], interval)
+
+    baseline = outcome.progress.baseline
+    rows.get_or_insert(baseline, Row { baseline }).add(outcome, interval)
+  }
 }
 
 fn Row.add(edit self, outcome: Outcome, interval: Interval) {
@@ -235,22 +244,30 @@ fn Row.add(edit self, outcome: Outcome, interval: Interval) {
   }
 }
 
-fn close<E>(edit rows: List<Row>, interval: Interval, report: fn(Interval, Row) fails E) {
-  proved require are_distinct(rows)
-  claim have_same_baselines(rows, old rows)
+fn close<E>(edit rows: Rows, interval: Interval, report: fn(Interval, Row) fails E) {
+  proved require are_keyed(rows)
+  claim if succeeds { rows.is_empty() } else { identical(rows, old rows) }
   claim before write(written, baseline, row, _) {
-    written == interval and baseline == row.baseline and any own in old rows { identical(own, row) }
+    written == interval
+      and baseline == row.baseline
+      and (old rows).get(baseline) is some(own)
+      and identical(own, row)
   }
 
-  claim if succeeds {
-    (every row in rows { row.holds(Totals {}) }) and has_closed(old rows, interval)
+  claim if succeeds { has_closed(old rows, interval) }
+
+  for baseline, row in rows {
+    invariant every each: Interval {
+      every other: Baseline {
+        write(each, other).calls.size
+          == Int(each == interval and is_due(rows, other) and not _rest.has(other))
+      }
+    }
+
+    if row.kept.integrations + row.discarded > 0 { write(interval, baseline, row, report) }
   }
 
-  for at in 0..rows.size {
-    row = rows[at]
-    if row.kept.integrations + row.discarded > 0 { write(interval, row.baseline, row, report) }
-    rows[at] = Row { baseline: row.baseline }
-  }
+  rows.clear()
 }
 
 // The claims count the calls of this function by interval and baseline.

@@ -3,7 +3,7 @@ part proofs/correlator
 
 import cores
 import tasks
-import ./averages { Track, Row }
+import ./averages { Track, Row, Rows }
 import ./baselines { AntennaCount, Baseline }
 import ./flags { Cause }
 import ./integrate {
@@ -109,18 +109,10 @@ pub fn run<E>(
   // Nor does any go on a baseline that has ended.
   claim before settle(progress, window, _, _) { window.span.start < progress.shared.end }
 
-  var all_progress = starting_progress(recording), start: Size = 0
-  var rows = List<Row>()
-  if selection.schedule is not none {
-    rows = all_progress.map(progress => Row { baseline: progress.baseline })
-  }
-
+  var all_progress = starting_progress(recording), rows = Rows(), start: Size = 0
   proof rows_start_empty(rows, selection)
-  max_integrations = max_window_outcomes.ceil_div(max(all_progress.size, 1))
-  step = min(max_samples, max_integrations * recording.integration)
-
-  while next_sample(recording, start) is some(first) {
-    invariant follows_each_baseline(all_progress, recording)
+  while not all_progress.is_empty() and next_sample(recording, start) is some(first) {
+    invariant follows_each_baseline(all_progress, recording, start)
     invariant has_settled_up_to(start, recording, selection)
     invariant every progress in all_progress {
       every signals: Signals {
@@ -130,10 +122,8 @@ pub fn run<E>(
       }
     }
 
-    invariant if selection.schedule is not none {
-      has_row_for_each(rows, all_progress) and averages.are_distinct(rows)
-    }
-
+    invariant averages.are_keyed(rows)
+    invariant every baseline, _ in rows { shared_span(recording, baseline) is not none }
     invariant every track: Track {
       if selection.schedule is some(schedule) and is_track_of(track, recording, selection) {
         track.is_at(start, rows, schedule) and track.has_written(0, start, schedule)
@@ -141,6 +131,9 @@ pub fn run<E>(
     }
 
     if not tasks.yield_now() { fail Interrupted {} }
+
+    max_integrations = max_window_outcomes.ceil_div(all_progress.size)
+    step = min(max_samples, max_integrations * recording.integration)
 
     // The window takes in the time before its first sample, which may be a whole integration.
     window = read_window(recording, Span { start, end: first + step })
@@ -160,7 +153,6 @@ pub fn run<E>(
       }
     }
 
-    all_progress = outcomes.map(outcome => outcome.progress)
     discard_in_order(outcomes.flat_map(outcome => outcome.discards), report)
     if selection.schedule is some(schedule) {
       averages.add_window(
@@ -173,6 +165,7 @@ pub fn run<E>(
       )
     }
 
+    all_progress = still_going(outcomes, window.span)
     start = window.span.end
   }
 
@@ -185,6 +178,29 @@ pub fn run<E>(
 
     averages.finish(edit rows, start, schedule, recording.integration, report_row)
   }
+
+  // A stream that outlasts all the others adds nothing more, but its frames still have to be
+  // intact.
+  while next_sample(recording, start) is some(first) {
+    if not tasks.yield_now() { fail Interrupted {} }
+    start = read_window(recording, Span { start, end: first + max_samples }).span.end
+  }
+}
+
+// Leaves out the baselines that end in the window.
+fn still_going(outcomes: [Outcome], window: Span) -> List<Progress> {
+  claim every progress in result {
+    window.end < progress.shared.end
+      and any outcome in outcomes { identical(outcome.progress, progress) }
+  }
+
+  claim every baseline: Baseline {
+    result.count(progress => progress.baseline == baseline) == outcomes.count(
+      outcome => outcome.progress.baseline == baseline and window.end < outcome.progress.shared.end
+    )
+  }
+
+  outcomes.map(outcome => outcome.progress).filter(progress => window.end < progress.shared.end)
 }
 
 spec fn should_keep(
@@ -259,7 +275,7 @@ fn next_sample(recording: Recording, start: Size) -> Size? {
 
 // Leaves out a baseline whose antennas never recorded at the same time.
 fn starting_progress(recording: Recording) -> List<Progress> {
-  claim follows_each_baseline(result, recording)
+  claim follows_each_baseline(result, recording, 0)
   claim are_in_order(result)
   claim every progress in result { progress.unfinished.holds(visibility.Sum {}) }
 
@@ -305,7 +321,8 @@ fn settle_all(
   recording: Recording,
   selection: Selection,
 ) -> List<Outcome> {
-  proved require follows_each_baseline(all_progress, recording)
+  proved require follows_each_baseline(all_progress, recording, window.span.start)
+  claim before settle(progress, own, _, _) { own.span.start < progress.shared.end }
   claim before keep(baseline, integration, _, _) {
     should_keep(recording, selection, baseline, integration)
   }
@@ -337,7 +354,7 @@ fn settle_all(
 
   claim if succeeds { has_kept_window(recording, selection, window.span) }
   claim if succeeds {
-    follows_each_baseline(result.map(outcome => outcome.progress), recording)
+    follows_each_baseline(result.map(outcome => outcome.progress), recording, window.span.start)
   }
 
   claim if succeeds {

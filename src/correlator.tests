@@ -345,7 +345,7 @@ test "an interval's sum is never rounded" {
     progress: Progress { baseline, shared: Span { start: 0, end: 2 } },
   }
 
-  var rows: List<Row> = [Row { baseline }]
+  var rows = Rows()
   expect averages.add_window(
     edit rows,
     [outcome],

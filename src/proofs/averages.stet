@@ -54,14 +54,15 @@ pub spec fn Track.explains(self, outcome: Outcome, window: Span) -> Bool {
     }
 }
 
-spec fn Track.is_in(self, rows: [Row], totals: Totals) -> Bool {
-  every row in rows {
-    if row.baseline == @baseline { row.holds(totals) }
-  }
+// A row that isn't there stands for an empty one.
+spec fn row_of(rows: Rows, baseline: Baseline) -> Row { rows.get(baseline) else Row { baseline } }
+
+spec fn Track.is_in(self, rows: Rows, totals: Totals) -> Bool {
+  row_of(rows, @baseline).holds(totals)
 }
 
 // Whether the baseline's row is as it should be once the run has come as far as `time`.
-pub spec fn Track.is_at(self, time: Int, rows: [Row], schedule: Schedule) -> Bool {
+pub spec fn Track.is_at(self, time: Int, rows: Rows, schedule: Schedule) -> Bool {
   opaque
 
   (every interval: Interval {
@@ -85,32 +86,28 @@ spec fn is_boundary(integration: Int, schedule: Schedule, size: IntegrationSize)
 
 pub spec fn Track.leads_into(
   self,
-  rows: [Row],
+  rows: Rows,
   outcomes: [Outcome],
   window: Span,
   schedule: Schedule,
   size: IntegrationSize,
 ) -> Bool {
   @size == size
-    and rows.size == outcomes.size
-    and (any row in rows { row.baseline == @baseline })
     and @is_at(window.start, rows, schedule)
-    and every at, row in rows {
-      if row.baseline == @baseline { @explains(outcomes[at], window) }
+    and (has_outcome(outcomes, @baseline) or @is_over(window.start))
+    and every outcome in outcomes {
+      if outcome.progress.baseline == @baseline { @explains(outcome, window) }
     }
 }
 
 pub spec fn Track.ends_at(
   self,
   time: Int,
-  rows: [Row],
+  rows: Rows,
   schedule: Schedule,
   size: IntegrationSize,
 ) -> Bool {
-  @size == size
-    and (any row in rows { row.baseline == @baseline })
-    and @is_at(time, rows, schedule)
-    and @is_over(time)
+  @size == size and @is_at(time, rows, schedule) and @is_over(time)
 }
 
 // Whether the calls so far have written the baseline's rows for the intervals that end between
@@ -123,26 +120,48 @@ pub spec fn Track.has_written(self, from: Int, to: Int, schedule: Schedule) -> B
   }
 }
 
-spec fn has_closed(rows: [Row], own: Interval) -> Bool {
+spec fn is_due(rows: Rows, baseline: Baseline) -> Bool {
+  rows.get(baseline) is some(row) and row.kept.integrations + row.discarded > 0
+}
+
+spec fn has_closed(rows: Rows, own: Interval) -> Bool {
   every interval: Interval {
     every baseline: Baseline {
-      write(interval, baseline).calls.size == Int(
-        interval == own and any row in rows {
-          row.baseline == baseline and row.kept.integrations + row.discarded > 0
-        }
-      )
+      write(interval, baseline).calls.size == Int(interval == own and is_due(rows, baseline))
     }
   }
 }
 
-pub spec fn are_distinct(rows: [Row]) -> Bool {
-  every later in 0..rows.size {
-    every earlier in 0..later { rows[earlier].baseline != rows[later].baseline }
+pub spec fn are_keyed(rows: Rows) -> Bool {
+  every baseline, row in rows { row.baseline == baseline }
+}
+
+pub spec fn are_distinct(outcomes: [Outcome]) -> Bool {
+  every later in 0..outcomes.size {
+    every earlier in 0..later {
+      outcomes[earlier].progress.baseline != outcomes[later].progress.baseline
+    }
   }
 }
 
-pub spec fn have_same_baselines(rows: [Row], others: [Row]) -> Bool {
-  rows.size == others.size and every at, row in rows { row.baseline == others[at].baseline }
+pub spec fn has_outcome(outcomes: [Outcome], baseline: Baseline) -> Bool {
+  any outcome in outcomes { outcome.progress.baseline == baseline }
+}
+
+pub spec fn come_from(rows: Rows, before: Rows, outcomes: [Outcome]) -> Bool {
+  every baseline, _ in rows { before.has(baseline) or has_outcome(outcomes, baseline) }
+}
+
+// Whether each outcome has gone into its own baseline's row, and no other row has changed.
+spec fn have_gained(after: Rows, before: Rows, outcomes: [Outcome], interval: Interval) -> Bool {
+  (every outcome in outcomes {
+    baseline = outcome.progress.baseline
+    has_gained(row_of(after, baseline), row_of(before, baseline), outcome, interval)
+  })
+    and every baseline: Baseline {
+      has_outcome(outcomes, baseline)
+        or identical(row_of(after, baseline), row_of(before, baseline))
+    }
 }
 
 spec fn has_gained(after: Row, before: Row, outcome: Outcome, interval: Interval) -> Bool {
@@ -244,6 +263,19 @@ proof fn all_settled(track: Track, first: Int, end: Int, time: Int) {
   if first < end { all_settled(track, first, end - 1, time) }
 }
 
+// A baseline that has ended needs no outcome, since the window would add nothing to its row.
+proof fn nothing_is_added(window: Span, interval: Interval) {
+  claim every track: Track {
+    if track.is_over(window.start) {
+      track.until(interval.first, interval.end, window.end)
+        == track.until(interval.first, interval.end, window.start)
+    }
+  } by {
+    all_settled(track, interval.first, interval.end, window.start)
+    all_settled(track, interval.first, interval.end, window.end)
+  }
+}
+
 proof fn nothing_is_left(track: Track, first: Int, end: Int, time: Int) {
   decreases end - first
   claim if track.is_over(time) and time <= first * track.size {
@@ -276,7 +308,7 @@ proof fn intervals_are_apart(schedule: Schedule, size: IntegrationSize) {
 }
 
 // An empty row is right at the start of any interval.
-pub proof fn starts_empty(track: Track, rows: [Row], integration: Size, schedule: Schedule) {
+pub proof fn starts_empty(track: Track, rows: Rows, integration: Size, schedule: Schedule) {
   require is_boundary(integration, schedule, track.size), track.is_in(rows, Totals {})
   claim track.is_at(integration * track.size, rows, schedule)
 
@@ -288,7 +320,7 @@ pub proof fn starts_empty(track: Track, rows: [Row], integration: Size, schedule
 }
 
 proof fn passes_off_scan(
-  rows: [Row],
+  rows: Rows,
   window: Span,
   integration: Size,
   schedule: Schedule,
@@ -312,7 +344,7 @@ proof fn passes_off_scan(
 }
 
 proof fn enters_interval(
-  rows: [Row],
+  rows: Rows,
   window: Span,
   integration: Size,
   interval: Interval,
@@ -332,7 +364,7 @@ proof fn enters_interval(
 }
 
 proof fn leaves_interval(
-  rows: [Row],
+  rows: Rows,
   window: Span,
   integration: Size,
   interval: Interval,

@@ -1,12 +1,13 @@
 // What holds between one window and the next, and what each window adds to that.
 part of correlator
 
-// Whether the list has one entry for each baseline whose antennas recorded together, and no others.
-spec fn follows_each_baseline(all_progress: [Progress], recording: Recording) -> Bool {
+// Whether the list has one entry for each baseline whose antennas recorded together at this time or
+// later, and no others.
+spec fn follows_each_baseline(all_progress: [Progress], recording: Recording, time: Int) -> Bool {
   (every progress in all_progress { shared_span(recording, progress.baseline) == progress.shared })
     and every baseline: Baseline {
       all_progress.count(progress => progress.baseline == baseline)
-        == Int(shared_span(recording, baseline) is not none)
+        == Int(shared_span(recording, baseline) is some(shared) and time < shared.end)
     }
 }
 
@@ -172,12 +173,17 @@ proof fn outcomes_cover_window(
 ) {
   spec size = recording.integration
 
-  require follows_each_baseline(all_progress, recording), outcomes.size == all_progress.size
+  require follows_each_baseline(all_progress, recording, window.span.start),
+    outcomes.size == all_progress.size
   require every at, outcome in outcomes {
     is_outcome_of(outcome, all_progress[at], window, size, selection)
   }
 
-  claim follows_each_baseline(outcomes.map(outcome => outcome.progress), recording)
+  claim follows_each_baseline(
+    outcomes.map(outcome => outcome.progress),
+    recording,
+    window.span.start,
+  )
   claim are_discards_of(
     outcomes.flat_map(outcome => outcome.discards),
     recording,
@@ -264,11 +270,6 @@ spec fn are_in_order(all_progress: [Progress]) -> Bool {
   }
 }
 
-spec fn has_row_for_each(rows: [Row], all_progress: [Progress]) -> Bool {
-  rows.size == all_progress.size
-    and every at, row in rows { row.baseline == all_progress[at].baseline }
-}
-
 spec fn is_explained(
   outcome: Outcome,
   progress: Progress,
@@ -286,8 +287,8 @@ spec fn is_explained(
   }
 }
 
-proof fn rows_start_empty(rows: [Row], selection: Selection) {
-  require every row in rows { row.holds(averages.Totals {}) }
+proof fn rows_start_empty(rows: Rows, selection: Selection) {
+  require rows.is_empty()
   claim every track: Track {
     if selection.schedule is some(schedule) { track.is_at(0, rows, schedule) }
   } by {
