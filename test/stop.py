@@ -20,7 +20,14 @@ def has_credit(live):
     return live.exists() and json.loads(live.read_text())["tallies"][0]["weight"] > 0
 
 
-def check(paths, size, sent, options=()):
+def is_saving_much(live):
+    try:
+        return any(draft.stat().st_size > 50e6 for draft in live.parent.glob(".live.json*"))
+    except FileNotFoundError:
+        return False
+
+
+def check(paths, size, sent, options=(), is_ready=has_credit):
     folder = f"{len(paths)}-{size}"
     live = pathlib.Path(folder, "live.json")
     command = [os.environ["PROGRAM"], "-i", str(size), "--every", "200ms", "-o", folder, *paths]
@@ -29,10 +36,12 @@ def check(paths, size, sent, options=()):
     # Whatever started this script may have left the signal ignored.
     signal.signal(sent, signal.SIG_DFL)
     with subprocess.Popen(command) as process:
-        while process.poll() is None and not has_credit(live):
+        while process.poll() is None and not is_ready(live):
             time.sleep(0.1)
         process.send_signal(sent)
+        sent_at = time.monotonic()
 
+    assert time.monotonic() - sent_at < 5, folder
     assert process.returncode == -sent, folder
     assert json.loads(live.read_text())["state"] == "failed", folder
     assert os.listdir(folder) == ["live.json"], folder
@@ -42,7 +51,7 @@ paths = [f"{antenna}.bca" for antenna in range(512)]
 for antenna, path in enumerate(paths):
     write_stream(path, antenna, 0, FRAME_SAMPLES, [b"\x01\x01" * FRAME_SAMPLES] * 4)
 
-# On one core, one window of the widest array can take far longer than the 5 s that a signal allows.
+# On one core, one window of the widest array can take far longer than 5 s.
 os.environ["STET_CORES"] = "1"
 signals = itertools.cycle([signal.SIGINT, signal.SIGTERM, signal.SIGHUP])
 for antennas, size in [(32, 1), (512, 1), (512, 1000), (512, 100_000), (512, 1 << 37)]:
@@ -50,3 +59,10 @@ for antennas, size in [(32, 1), (512, 1), (512, 1000), (512, 100_000), (512, 1 <
 
 pathlib.Path("scans.csv").write_text("source,start,end\n3C286,0,100\nCas A,100,1000000\n")
 check(paths[:64], 2, next(signals), ["--scans", "scans.csv", "--average", "1"])
+
+# One baseline is enough to have a scan listed with all 8,128, so live.json soon comes to over 2 GB.
+for antenna in range(2, 128):
+    write_stream(paths[antenna], antenna, 0, FRAME_SAMPLES, [])
+scans = [f"target,{start},{start + 50}\n" for start in range(0, 200_000, 50)]
+pathlib.Path("scans.csv").write_text("source,start,end\n" + "".join(scans))
+check(paths[:128], 50, next(signals), ["--scans", "scans.csv"], is_ready=is_saving_much)
