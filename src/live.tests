@@ -125,3 +125,39 @@ test "whatever fails, each scan that the solver sees balances, and they add up t
     with_feed(four_scans, credit_scans_slowly) catch _ {}
   }))
 }
+
+type ScanCount = Int where 1 <= it <= 300
+
+fn bytes_written() -> Int { Disk.write_at.calls.sum(call => call.args.data.size) }
+
+// Returns a list of scans, each of which has kept something.
+fn credit_many_scans(count: ScanCount) -> List<Scan> {
+  for scan in 0..count {
+    tallies.credit(baselines.all(3)[scan % 3], Visibility { real: 5.0, weight: 1.0 }, scan)
+  }
+
+  List.filled_by(count, start => Scan { source: "target", span: Span { start, end: start + 1 } })
+}
+
+test "what's written after a cancel doesn't grow with the scans" (count: ScanCount) {
+  var before = 0
+  expect tasks.limit_waits(1500ms, () => with_feed(credit_many_scans(count), () => {
+    _ = tasks.sleep(1h)
+    before = bytes_written()
+    fail NoAnswer {}
+  })) fails NoAnswer {}
+
+  expect published()?.state == State.failed and solver_sees_a_balance()
+  expect bytes_written() - before < 500
+}
+
+test "any other failure keeps the scans, unless the disk has no room for them" (count: ScanCount) {
+  has_room = each(true, false)
+  expect with_feed(credit_many_scans(count), () => {
+    if not has_room { Fs.free_bytes = 500 }
+    fail NoAnswer {}
+  }) fails NoAnswer {}
+
+  expect published()?.state == State.failed and solver_sees_a_balance()
+  expect published()?.scans?.size == if has_room { count } else { none }
+}

@@ -559,3 +559,24 @@ test "no result replaces a file, whenever that file arrives" with scenarios {
     expect hidden_files("out").is_empty()
   })
 }
+
+test "one signal at any step leaves neither `running` nor a hidden file, even on a slow disk"
+    with scenarios {
+  with_recording(() => {
+    scenarios.set_disk_fault(each(:ok, :slow(3s)), optional: true)
+    operation = each(1..=max_operations)
+    process = start_command("-i 2 --scans scans -o out a b c")
+    (_, sent) = sim.pause_at_file_operation(
+      operation,
+      1m,
+      () => process.wait_for_exit(10m),
+      _ => process.signal(:term),
+    )
+
+    if operation == max_operations { expect sent is none }  // So none was left out.
+    expect process.exit_code() is not none
+    if read_file("out/live.json") is none { return }
+    expect state("out") is "failed" | "finished"
+    expect hidden_files("out").is_empty()
+  })
+}
