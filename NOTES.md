@@ -14,7 +14,7 @@
 6. Only samples that were taken at the same moment are multiplied, and never ones from a damaged frame.
 7. No CSV file of results ever replaces a file, whenever that file arrived. A run never starts in a folder that has another run's `live.json`.
 8. Each kept integration is in exactly one row of `intervals.csv`, the one for its baseline and time, so a baseline's rows add up to its whole-run sums.
-9. Whenever the solver reads, each scan's tallies equal the sums of that scan's baselines, and the scans add up to the whole run.
+9. Whenever the solver reads, each scan's tallies equal the sums of that scan's baselines, and the scans add up to the whole run. Only a `failed` file may leave the scans out, and then it leaves them all out.
 10. Each delay moves its own antenna's samples by exactly that much, on every baseline that includes it, and moves no other antenna's.
 11. The recordings themselves are never changed.
 12. Adding whole, valid frames to a stream after a run has started never fails it or changes its results.

@@ -80,7 +80,9 @@ A visibility is the sum of lower antenna × conjugate(upper antenna) over an int
 
 `--average N` cuts each scan into intervals of N integrations, kept or not, from its first whole one to its last. Without it, each scan is one interval. With `--average` alone, the run is scan 0, with an empty source, from 0 to the end of the last integration that any antenna recorded. The other files always cover the whole run.
 
-With `--scans`, `live.json` also has `scans`: those that have kept anything so far, in order. Each has its `scan` number, its `source`, and its own `tallies` and `baselines`, from the same instant as the whole run's.
+With `--scans`, `live.json` also has `scans`: those that have kept anything so far, in order. Each has its `scan` number, its `source`, and its own `tallies` and `baselines`, from the same instant as the whole run's. A `failed` file leaves `scans` out after a signal, or if the disk couldn't take them.
+
+One Ctrl-C, SIGTERM or SIGHUP stops a run, which says `failed` and leaves no hidden file. It gives up any save that's under way, but first finishes copying the sums in memory if it was doing that, which takes about 0.3 s for each GB of `live.json`. A second signal, or a disk that stays full or broken or stalls for a minute, can leave `running`, as a kill or a power loss does. Nothing in the file then shows that the run is dead.
 
 `live.json` is replaced whole every second, or as often as `--every` says. The solver opens it again for each read, and needs no lock. The other files are all there once its state is `finished`. A run refuses a folder that already has any of the five, or that another run is using.
 
@@ -112,7 +114,7 @@ Only tested:
 - That a recorder that's left on costs about what reading its stream does, that a few cost about what their own baselines do, and that a damaged frame there still fails the run.
 - That memory doesn't grow with the number of intervals. With `--scans` it does grow with `live.json`, by about 70 bytes for each baseline of each scan that the run has reached.
 - Refusing a stream that's written over, cut or touched during the run, and accepting one that gains whole frames at any moment.
-- That a run on good input succeeds, and that a signal stops it and tells the solver. REVIEWS.md has a case where each goes wrong.
+- That a run on good input succeeds, and that a signal at any step stops it and tells the solver, even on a slow disk or while a `live.json` of over 2 GB is being saved.
 - That a run keeps out of a folder that's in use or has results, and fails without touching a result that arrives at any later step.
 - After a crash or a disk failure, no file of results is partly written.
 

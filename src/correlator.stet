@@ -404,7 +404,7 @@ fn settle(
     }
   }
 
-  // A wide array's window takes longer than a signal allows.
+  // A wide array's window takes too long for a signal to wait.
   if not tasks.yield_now() { fail Interrupted {} }
 
   outcome = integrate.advance(progress, window, size, selection)

@@ -39,8 +39,22 @@ fn add_sums(edit out: json.Encoder, sums: Snapshot) {
   out.close_list()
 }
 
+pub data Feed {
+  folder: read io.Folder,
+  file: Str,
+  antennas: AntennaCount,
+  interval: Duration,
+  scans: [Scan]? = none,  // the scans to list, if there are any
+}
+
+// A signal only arrives at a wait, and writing a file isn't one.
+fn Feed.stop_if_canceled(self) {
+  if not tasks.yield_now() { fail @folder.error(@file, :canceled) }
+}
+
 // A night's scans make a large text, so it's passed to `add` a scan at a time.
-fn add_scans(
+fn Feed.add_scans(
+  self,
   edit out: json.Encoder,
   scans: [Scan],
   by_scan: [Snapshot],
@@ -48,7 +62,14 @@ fn add_scans(
 ) {
   out.add_name("scans")
   out.open_list()
+  var last_pause = Clock.monotonic()
   for scan, sums in by_scan {
+    // Each pause gives the correlator a turn, so more of them would keep the solver waiting.
+    if Clock.monotonic() - last_pause >= 100ms {
+      @stop_if_canceled()
+      last_pause = Clock.monotonic()
+    }
+
     if sums.baselines.all(sum => sum.integrations == 0) { continue }
     out.open_object()
     out.add_name("scan")
@@ -63,23 +84,21 @@ fn add_scans(
   out.close_list()
 }
 
-pub data Feed {
-  folder: read io.Folder,
-  file: Str,
-  antennas: AntennaCount,
-  interval: Duration,
-  scans: [Scan]? = none,  // the scans to list, if there are any
-}
-
 fn Feed.publish(self, state: State) {
-  (whole_run, by_scan) = tallies.snapshot_with_scans(@antennas)
+  @stop_if_canceled()
+  (whole_run, by_scan) = if @scans is none {
+    (tallies.snapshot(@antennas), List<Snapshot>())
+  } else {
+    tallies.snapshot_with_scans(@antennas)
+  }
+
   @folder.save_with(@file, add => {
     var out = json.Encoder.new()
     out.open_object()
     out.add_name("state")
     out.add_value(state, json.encode_to<State>)
     add_sums(edit out, whole_run)
-    if @scans is some(scans) { add_scans(edit out, scans, by_scan, add) }
+    if @scans is some(scans) { @add_scans(edit out, scans, by_scan, add) }
     out.close_object()
     add(out.finish())
   })
@@ -90,6 +109,13 @@ fn Feed.publish_until_canceled(self) {
     @publish(:running) catch e {
       if not tasks.is_canceled() { fail e }
     }
+  }
+}
+
+// The scans may be gigabytes, so after a signal, or if they can't be saved, they're left out.
+fn Feed.publish_failure(self) {
+  @publish(:failed) catch _ {
+    tasks.uncanceled(forever, () => Feed { ..self, scans: none }.publish(:failed))
   }
 }
 
@@ -107,7 +133,7 @@ pub fn Feed.during<E>(self, work: fn() fails E) {
     )
     @publish(:finished)
   } catch failure {
-    as_cleanup(() => @publish(:failed)) catch e {
+    @publish_failure() catch e {
       Log.line("correlate: the solver couldn't be told of the failure: {e}")
     }
 

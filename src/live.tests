@@ -110,7 +110,7 @@ test "the solver sees the scans that have kept anything so far" {
 fn solver_sees_scans_add_up() -> Bool {
   if not Fs.files.has("live.json") { return true }
   seen = published() else return false
-  scans = seen.scans else return false
+  scans = seen.scans else return seen.state is :failed and solver_sees_a_balance()
   solver_sees_a_balance()
     and scans.all(scan => is_balanced(scan.tallies, scan.baselines))
     and every number, whole in seen.baselines {

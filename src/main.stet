@@ -230,8 +230,9 @@ fn main() -> u8 {
   // Otherwise a second --flags would silently take the place of the first.
   options = cli.read<Options>("correlate", reject_repeats: true) catch e { return cli.report(e) }
 
-  // A signal cancels the run, so that the solver is told and doesn't wait for more.
-  (exit_code, received) = sockets.until_signal([:int, :term, :hup], 5s, () => {
+  // A signal cancels the run, so that the solver is told and doesn't wait for more. That's
+  // usually quick, but the limit has to allow for a slow disk.
+  (exit_code, received) = sockets.until_signal([:int, :term, :hup], 1m, () => {
     run(options) catch e { return io.report(1, "correlate: {e}") }
     0
   })

@@ -27,10 +27,10 @@ def is_saving_much(live):
         return False
 
 
-def check(paths, size, sent, options=(), is_ready=has_credit):
+def check(paths, size, sent, options=(), every="200ms", is_ready=has_credit, results=()):
     folder = f"{len(paths)}-{size}"
     live = pathlib.Path(folder, "live.json")
-    command = [os.environ["PROGRAM"], "-i", str(size), "--every", "200ms", "-o", folder, *paths]
+    command = [os.environ["PROGRAM"], "-i", str(size), "--every", every, "-o", folder, *paths]
     command += options
 
     # Whatever started this script may have left the signal ignored.
@@ -44,7 +44,7 @@ def check(paths, size, sent, options=(), is_ready=has_credit):
     assert time.monotonic() - sent_at < 5, folder
     assert process.returncode == -sent, folder
     assert json.loads(live.read_text())["state"] == "failed", folder
-    assert os.listdir(folder) == ["live.json"], folder
+    assert set(os.listdir(folder)) == {"live.json", *results}, folder
 
 
 paths = [f"{antenna}.bca" for antenna in range(512)]
@@ -61,8 +61,10 @@ pathlib.Path("scans.csv").write_text("source,start,end\n3C286,0,100\nCas A,100,1
 check(paths[:64], 2, next(signals), ["--scans", "scans.csv", "--average", "1"])
 
 # One baseline is enough to have a scan listed with all 8,128, so live.json soon comes to over 2 GB.
+# The signal comes during its last save, when the results are already complete.
 for antenna in range(2, 128):
     write_stream(paths[antenna], antenna, 0, FRAME_SAMPLES, [])
 scans = [f"target,{start},{start + 50}\n" for start in range(0, 200_000, 50)]
 pathlib.Path("scans.csv").write_text("source,start,end\n" + "".join(scans))
-check(paths[:128], 50, next(signals), ["--scans", "scans.csv"], is_ready=is_saving_much)
+results = ["visibilities.csv", "tallies.csv", "discards.csv", "intervals.csv"]
+check(paths[:128], 50, next(signals), ["--scans", "scans.csv"], "1h", is_saving_much, results)
