@@ -13,8 +13,8 @@ import ./visibility { IntegrationSize, Sum }
 // What one baseline has in one interval.
 pub data Row { baseline: Baseline, kept: BaselineSum = BaselineSum {}, discarded: Int = 0 }
 
-// The rows of the interval that's under way. They all come in with its first window, so they're in
-// order of baseline, and a baseline that ended before that takes no time.
+// The rows of the interval that's under way. They all come in with one window's outcomes, so they
+// are in order of baseline. The row of a baseline that has ended waits here for the interval's end.
 pub type Rows = Map<Baseline, Row>
 
 // What a row stands for in a claim.
@@ -134,6 +134,9 @@ pub fn add_window<E>(
     if interval.end * size <= window.end {
       proof is_over_by(interval, window.end)
       close(edit rows, interval, report)
+
+      // Empty rows are used again, which is quicker, unless some are of baselines that have ended.
+      if rows.size > outcomes.size { rows.clear() }
     }
 
     proof leaves_interval(rows, window, integration, interval, schedule, size)
@@ -246,7 +249,11 @@ fn Row.add(edit self, outcome: Outcome, interval: Interval) {
 
 fn close<E>(edit rows: Rows, interval: Interval, report: fn(Interval, Row) fails E) {
   proved require are_keyed(rows)
-  claim if succeeds { rows.is_empty() } else { identical(rows, old rows) }
+  claim are_keyed(rows) and come_from(rows, old rows, [])
+  claim if succeeds {
+    every _, row in rows { row.holds(Totals {}) }
+  }
+
   claim before write(written, baseline, row, _) {
     written == interval
       and baseline == row.baseline
@@ -256,18 +263,17 @@ fn close<E>(edit rows: Rows, interval: Interval, report: fn(Interval, Row) fails
 
   claim if succeeds { has_closed(old rows, interval) }
 
-  for baseline, row in rows {
+  for baseline, edit row in rows {
     invariant every each: Interval {
       every other: Baseline {
         write(each, other).calls.size
-          == Int(each == interval and is_due(rows, other) and not _rest.has(other))
+          == Int(each == interval and is_due(old rows, other) and not _rest.has(other))
       }
     }
 
     if row.kept.integrations + row.discarded > 0 { write(interval, baseline, row, report) }
+    row = Row { baseline }
   }
-
-  rows.clear()
 }
 
 // The claims count the calls of this function by interval and baseline.
