@@ -161,3 +161,11 @@ test "any other failure keeps the scans, unless the disk has no room for them" (
   expect published()?.state == State.failed and solver_sees_a_balance()
   expect published()?.scans?.size == if has_room { count } else { none }
 }
+
+test "the solver is told if the folder's first sync fails" {
+  // The first sync is the file's, and the second is the folder's, once the file has its name.
+  Disk.sync_yielding.answer_next(:done)
+  Disk.sync_yielding.answer_next(:failed(:other))
+  expect with_feed(() => {}) fails io.Error { .. }
+  expect published()?.state == State.failed
+}
