@@ -122,6 +122,9 @@ fn Feed.publish_failure(self) {
 // Keeps the file up to date while `work` runs, and then says there how it ended. If the file can't
 // be written, the work is canceled.
 pub fn Feed.during<E>(self, work: fn() fails E) {
+  // Whatever goes wrong, and however early, it tries to tell the solver.
+  claim if fails { Feed.publish(_, State.failed) called }
+
   @publish(:running)
   {
     _ = tasks.all(

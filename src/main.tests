@@ -93,6 +93,9 @@ fn two_antennas(real: Int, imaginary: Int, weight: Int) -> Text {
 // More file operations than a run makes on the recording above.
 const max_operations = 140
 
+// More calls than those operations make of the fake disk.
+const max_calls = 200
+
 fn refusal(message: Str) -> CommandResult {
   CommandResult { exit_code: 1, stderr: "correlate: {message}\n" }
 }
@@ -578,5 +581,27 @@ test "one signal at any step leaves neither `running` nor a hidden file, even on
     if read_file("out/live.json") is none { return }
     expect state("out") is "failed" | "finished"
     expect hidden_files("out").is_empty()
+  })
+}
+
+test "whichever call of the disk fails, the solver is told, or else the user is warned"
+    with scenarios {
+  with_recording(() => {
+    (passing, stays_broken) = (each(0..max_calls), each(false, true))
+    main_host().edit_disk(disk => {
+      disk.failing_calls = [passing] + List.filled(if stays_broken { max_calls } else { 0 }, 0)
+    })
+
+    ended = run_command("-i 2 --scans scans -o out a b c")
+    unused = main_host().edit_disk(disk => replace(edit disk.failing_calls, []))
+
+    // So none was left out.
+    if passing == max_calls - 1 { expect unused.size > 0 and ended.exit_code == 0 }
+    match state("out") {
+      none => expect ended.exit_code == 1
+      some("finished") if ended.exit_code == 0 => {}
+      some("failed") => expect ended.exit_code == 1
+      else => expect stays_broken and ended.stderr.contains("the solver couldn't be told")
+    }
   })
 }
