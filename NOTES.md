@@ -18,6 +18,7 @@
 10. Each delay moves its own antenna's samples by exactly that much, on every baseline that includes it, and moves no other antenna's.
 11. The recordings themselves are never changed.
 12. Adding whole, valid frames to a stream after a run has started never fails it or changes its results.
+13. After a failure or one signal, `live.json` doesn't say `running`, so long as the disk can be written.
 
 ## Other rules
 
@@ -51,4 +52,4 @@
 - Sums are whole numbers, and are never rounded. A run fails if one would reach 2^53, even just a scan's or an interval's, which takes at least 2^38 products. So an integration can have at most 2^37 samples.
 - A file that takes a result's name during a run fails it only when that result is complete, so the work is lost. A run with neither `--scans` nor `--average` ignores an `intervals.csv` that arrives after its start.
 - A run keeps to the folder that it started in, even if that's renamed or a link to it is changed. It fails if the folder is removed.
-- If `live.json` can't be updated, the run fails. After a failure, Ctrl-C, SIGTERM or SIGHUP, its state is `failed`. It stays in the folder, along with any result that was already complete, so remove those to run there again. After a kill or a power loss, it still says `running`, and a hidden, partly written file may be left. Input that's refused before the run starts leaves no `live.json`.
+- If `live.json` can't be updated, the run fails, even at its first save. If it can't be made to say `failed`, the run warns that the solver couldn't be told. It stays in the folder, along with any result that was already complete, so remove those to run there again. After a kill, a second signal or a power loss, a hidden, partly written file may be left. Input that's refused before the run starts leaves no `live.json`.

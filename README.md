@@ -103,6 +103,7 @@ Proved:
 - **Intervals.** Each integration of a scan is in exactly one of its intervals, which are cut as `--average` says. A row has the exact sum of what its baseline kept in its interval, and how many integrations it kept and discarded there. If the correlating reaches its end, there's one row for each interval and baseline that kept or discarded anything, and no others. So each kept integration is in exactly one row.
 - **Ended baselines.** Once either of a baseline's streams has ended, the baseline isn't taken through any later piece of the recording.
 - **One folder.** A run opens its output folder once, and writes nowhere else.
+- **Failures.** If the correlating or any save fails, the run tries to make `live.json` say `failed`. That it then does is only tested.
 - **Nothing replaced.** Every save but `live.json`'s asks the system to refuse a name that's taken.
 
 Only tested:
@@ -116,6 +117,7 @@ Only tested:
 - Refusing a stream that's written over, cut or touched during the run, and accepting one that gains whole frames at any moment.
 - That a run on good input succeeds, and that a signal at any step stops it and tells the solver, even on a slow disk or while a `live.json` of over 2 GB is being saved.
 - That a run keeps out of a folder that's in use or has results, and fails without touching a result that arrives at any later step.
+- That whichever call of the disk fails, `live.json` doesn't stay `running`, or else the disk stayed broken and the run gave a warning.
 - After a crash or a disk failure, no file of results is partly written.
 
 Checked at run time: every frame's checksum and number, that no sum would grow too large to be exact, and that no stream looks written over. A stream looks written over if the frame that was its last has another checksum, or if its time of change is new and it hasn't grown. So a change to the earlier frames of a stream that has grown goes unnoticed.

@@ -125,8 +125,8 @@ pub fn Feed.during<E>(self, work: fn() fails E) {
   // Whatever goes wrong, and however early, it tries to tell the solver.
   claim if fails { Feed.publish(_, State.failed) called }
 
-  @publish(:running)
   {
+    @publish(:running)
     _ = tasks.all(
       () => {
         work()
