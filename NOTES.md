@@ -2,7 +2,7 @@
 
 ## Open questions
 
-- **May a delay take a stream's offset past one integration?** The delay is added to the sample offset, and SPEC.md says that an offset is never larger than one integration. The ticket on delays neither lifts that rule nor lists this among its refusals. So the rule stands, and such a table is refused, as the same offset in a rewritten header would be. This matters with short integrations, and for a stream that already starts a whole integration late, which can take no delay at all.
+None.
 
 ## Rules that must always hold
 
@@ -28,18 +28,18 @@
 - The calibration solver is a separate program. This one publishes the tallies for it, and solves for no gains.
 - A sample offset is how many samples late a stream starts on the array's clock, so it's never negative.
 - Streams may differ in length by any amount. So one that has lost whole frames from its end passes for a shorter recording.
-- A stream may be correlated while it's still being recorded. So a file that's written over by a longer one goes unnoticed if the frame that was its last is the same in both.
+- A stream that's written over by a longer one goes unnoticed if the frame that was its last is the same in both.
 - Each visibility is credited in a step of its own. With integrations of under about 200 samples the cores compete for the tallies, and four can take twice as long as one (`STET_CORES=1`).
 - A baseline only has the integrations in which both of its antennas recorded. One that's partly recorded is kept with a smaller weight. One with no shared samples is neither kept nor reported, even if it's flagged or off scan.
 - A flag discards an integration if it covers any sample of that period, whether or not the sample was recorded.
 - A baseline that kept nothing has empty cells for its average, and a weight of 0.
 - A baseline's integrations are added in order of time, so the solver sees the sum of its first few kept ones. Baselines don't keep in step with each other.
 - Discards are in order of integration, and then of baseline.
-- A run needs at least two streams, and they have to be regular files. An antenna that recorded nothing needs a stream with just a header. Frames that are added to a file after the run starts aren't read.
-- A stream that's written over while the run still reads it fails the run, and so does one that's only `touch`ed. Renaming, removing or replacing it by a rename has no effect.
+- A run needs at least two streams, and they have to be regular files. An antenna that recorded nothing needs a stream with just a header.
+- Renaming or removing a stream during a run, or replacing it by a rename, has no effect.
 - A damaged, lost or cut-off frame fails the run, even in an integration that's flagged or off scan, or after every other stream has ended, and no results are written.
 - No option can be given twice, so several flag logs have to be joined into one.
-- The flag log needs its header line, and may have more columns. A row that ends at or before its start, or names an antenna with no stream, fails the run. One that's past the end of the recording has no effect.
+- The flag log needs its header line, and may have more columns. A row that ends at or before its start, or names an antenna with no stream, fails the run.
 - A quoted cell in the flag log that has a line break and three or more commas fails the run, since two stray quotes may be hiding a flag there.
 - Whether an integration is in a scan goes by its whole period, even if only part of that was recorded. One that straddles two scans is off scan, even if they touch and have the same source.
 - An integration that's off scan is in no interval, so no row of `intervals.csv` counts it as discarded.

@@ -28,6 +28,8 @@ It exits with 1 if the input is bad or the run fails, and with 2 for a wrong com
 
 All times count samples on the array's clock, from 0. With `--integration N`, integration k is from sample kN up to (k+1)N. Each span includes its start and not its end.
 
+The three tables below have no end mark, and their last line needs no line break. So nothing notices one that's cut short, if what's left is still valid, as when the delay `2,15` becomes `2,1`.
+
 **A stream** for each antenna, numbered 0 to n-1, in any order. It's a header, and then any number of frames. Numbers are little-endian, and each CRC-32 (zlib's) covers the rest of its header or frame.
 
 | Part | Fields |
@@ -38,7 +40,7 @@ All times count samples on the array's clock, from 0. With `--integration N`, in
 
 The sample offset is when the stream's first sample was taken, and can be at most one integration. A stream has no end mark, so one that lost whole frames from its end passes for a shorter recording, and only the smaller weights show it.
 
-A stream may still be being recorded. A run uses the frames that it had at the start, and whole frames that are added later change nothing. A stream that ends partway through a frame is refused, so a recorder has to write whole frames, and not through a buffer that splits them. One that's written over, cut or only touched while the run still reads it fails the run.
+A stream may still be being recorded. A run uses the frames that it had at the start, and whole frames that are added later change nothing. A stream that ends partway through a frame is refused, so a recorder has to write whole frames, and not through a buffer that splits them. One that's written over, cut or only touched while the run still reads it fails the run. But once a stream has grown, nothing notices if its earlier frames are rewritten.
 
 While frames are being added, a stream can look cut off or touched for an instant. So a run gives such a stream about two seconds to finish growing before it fails. A single write that the system holds up for longer than that can still fail the run.
 
@@ -50,13 +52,15 @@ While frames are being added, a stream can look cut off or touched for an instan
 
 A delay is a whole number of samples, 0 or more. It's added to its antenna's sample offset, so each of that antenna's samples counts as taken that much later. So give the longest cable no delay, and each shorter one the number of samples by which its signal comes sooner. An antenna with no row has no delay. The times of flags, scans and results stay on the array's clock, and the recordings aren't changed.
 
-As in the flag log, there may be more columns, and spaces around a value, but not around a name in the header. The table is refused if it has no header, a negative or fractional delay, an antenna with no stream, an antenna listed twice, or a cell with a line break. It's also refused if a delay makes a stream's sample offset larger than one integration.
+As in the flag log, there may be more columns, and spaces around a value, but not around a name in the header. The table is refused if it has no header, a negative or fractional delay, an antenna with no stream, an antenna listed twice, or a cell with a line break. It's also refused if a delay makes a stream's sample offset larger than one integration, so a stream that already starts a whole integration late can take no delay.
 
 **A flag log,** if there is one, in CSV. The reason is `pointing` or `interference`.
 
     antenna,start,end,reason
     1,2500,3200,pointing
     2,3900,3950,interference
+
+The flag log is read once, at the start, so a flag that's added during a run is ignored. So is one that's past the end of the recording. Neither gives a warning.
 
 **A scan list,** with `--scans`, in CSV. Its rows may come in any order, and scans are numbered from 0 in order of time.
 
@@ -120,6 +124,6 @@ Only tested:
 - That whichever call of the disk fails, `live.json` doesn't stay `running`, or else the disk stayed broken and the run gave a warning.
 - After a crash or a disk failure, no file of results is partly written.
 
-Checked at run time: every frame's checksum and number, that no sum would grow too large to be exact, and that no stream looks written over. A stream looks written over if the frame that was its last has another checksum, or if its time of change is new and it hasn't grown. So a change to the earlier frames of a stream that has grown goes unnoticed.
+Checked at run time: every frame's checksum and number, that no sum would grow too large to be exact, and that no stream looks written over. A stream looks written over if the frame that was its last has another checksum, or if its time of change is new and it doesn't grow.
 
 The main claims are on `run` in src/correlator.stet and in src/main.stet, and on `Ledger` in src/proofs/tallies.stet.

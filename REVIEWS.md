@@ -1,5 +1,7 @@
 # Reviews
 
+The five bugs below have been mended. The owner settled the other points as the program behaves, and README.md gives each limit.
+
 ## 2027-01-07, at 21d48ef
 
 Two bugs. Neither gives a wrong sum.
