@@ -180,8 +180,6 @@ pub fn finish<E>(
         not track.has_row(interval)
       }
     }
-  } by {
-    nothing_is_left(track, interval.first, interval.end, end)
   }
 
   if schedule.interval_of(end / size, size) is some(interval) {

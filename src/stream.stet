@@ -186,8 +186,6 @@ pub fn Stream.read(self, window: Span) -> Block? {
         visibility.is_excerpt(block, signal, window)
       }
     }
-  } by {
-    same_file_same_samples(contents, @header, block, signal, window)
   }
 
   block

@@ -271,15 +271,9 @@ proof fn nothing_is_added(window: Span, interval: Interval) {
         == track.until(interval.first, interval.end, window.start)
     }
   } by {
+    // It has all that it will ever have, both before the window and after it.
     all_settled(track, interval.first, interval.end, window.start)
     all_settled(track, interval.first, interval.end, window.end)
-  }
-}
-
-proof fn nothing_is_left(track: Track, first: Int, end: Int, time: Int) {
-  decreases end - first
-  claim if track.is_over(time) and time <= first * track.size {
-    track.totals(first, end) == Totals {}
   }
 }
 

@@ -61,7 +61,6 @@ proof fn one_step(
   prove to / size == if to == end { integration + 1 } else { integration }
   visibility.correlations_join(lower, upper, start, from, to)
   visibility.correlation_is_bounded(lower, upper, start, to)
-  visibility.only_shared_samples_count(lower, upper, start, from)
   visibility.only_shared_samples_count(lower, upper, start, to)
   visibility.only_shared_samples_count(lower, upper, start, end)
   visibility.only_shared_samples_count(lower, upper, from, to)

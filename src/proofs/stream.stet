@@ -24,16 +24,3 @@ proof fn frame_follows(
     is_intact_at(contents, header, time)
   }
 }
-
-proof fn same_file_same_samples(
-  contents: [u8],
-  header: Header,
-  block: Block,
-  signal: Block,
-  window: Span,
-) {
-  require signal.span.shared_with(window) == block.span
-  require are_samples(block.bytes, contents, header, block.span.start)
-  require are_samples(signal.bytes, contents, header, signal.span.start)
-  claim visibility.is_excerpt(block, signal, window)
-}
