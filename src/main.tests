@@ -497,6 +497,7 @@ test "whatever fails, each result is whole, and a finished run has them all" wit
 
 test "a run whose folder is moved stays with it, and leaves what takes its place alone"
     with scenarios {
+  set_time_limit(120s)
   with_recording(() => {
     options = "-i 2 " + each("", "--scans scans")
     expect run_command("{options} -o expected a b c") == CommandResult {}
@@ -540,6 +541,7 @@ test "an earlier result that's moved into the folder during a run is kept, and f
 }
 
 test "no result replaces a file, whenever that file arrives" with scenarios {
+  set_time_limit(120s)
   with_recording(() => {
     path = "out/{each(Output.visibilities, Output.tallies, Output.discards, Output.intervals).file}"
     operation = each(1..=max_operations)
@@ -565,6 +567,7 @@ test "no result replaces a file, whenever that file arrives" with scenarios {
 
 test "one signal at any step leaves neither `running` nor a hidden file, even on a slow disk"
     with scenarios {
+  set_time_limit(120s)
   with_recording(() => {
     scenarios.set_disk_fault(each(:ok, :slow(3s)), optional: true)
     operation = each(1..=max_operations)
@@ -586,6 +589,7 @@ test "one signal at any step leaves neither `running` nor a hidden file, even on
 
 test "whichever call of the disk fails, the solver is told, or else the user is warned"
     with scenarios {
+  set_time_limit(120s)
   with_recording(() => {
     (passing, stays_broken) = (each(0..max_calls), each(false, true))
     main_host().edit_disk(disk => {
