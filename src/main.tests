@@ -60,6 +60,20 @@ fn with_uneven_night(second_frames: Int, scene: fn()) {
   })
 }
 
+// Antennas 0 and 1 record 11 and 12 samples from the start, and antenna 2 records nothing.
+fn with_silent_antenna(scene: fn()) {
+  scenarios.run(main, autostart: false, () => {
+    write_file("a.bca", record(0, 0, 11, [
+      1, 0, 4, 3, 4, 1, 3, 2, 1, 4, 3, 3, 4, 4, 2, 0, 1, 3, 4, 2, 0, 1,
+    ]))
+    write_file("b.bca", record(1, 0, 12, [
+      0, 4, 2, 3, 3, 0, 1, 4, 1, 0, 4, 4, 4, 2, 3, 0, 0, 2, 2, 2, 3, 0, 2, 1,
+    ]))
+    write_file("c.bca", record(2, 1, 9, []))
+    scene()
+  })
+}
+
 fn read_lines(path: Str) -> List<Text> {
   text = read_file(path) else return []
   text.lines().map(line => copy line)
@@ -130,6 +144,71 @@ test "a baseline that keeps nothing has no average" with scenarios {
     expect run_command("-i 100 -f flags -o silent a b") == CommandResult {}
     expect read_lines("silent/visibilities.csv")[1..] == ["0,0,1,,,0,0"]
     expect read_lines("silent/discards.csv").size == 1
+  })
+}
+
+test "an antenna that recorded nothing has an empty tally, and nothing discarded" with scenarios {
+  with_silent_antenna(() => {
+    expect run_command("-i 4 -o out c.bca a.bca b.bca") == CommandResult {}
+    expect read_lines("out/tallies.csv")[1..] == ["0,113,-8,11", "1,113,-8,11", "2,0,0,0"]
+    expect read_lines("out/visibilities.csv")[2..] == ["1,0,2,,,0,0", "2,1,2,,,0,0"]
+    expect read_file("out/discards.csv") == reports.discards_header
+  })
+}
+
+test "a note in the flag log may have a line break" with scenarios {
+  with_silent_antenna(() => {
+    write_file(
+      "flags.csv",
+      "note,antenna,start,end,reason\r\n\"gusts,\r\nthen calm\", 1, 4, 5, pointing\r\n",
+    )
+    expect run_command("-i 4 -f flags.csv --every 5ms -o out a.bca b.bca") == CommandResult {}
+    expect read_lines("out/tallies.csv")[1..] == ["0,58,-20,7", "1,58,-20,7"]
+    expect read_lines("out/discards.csv")[1..] == ["1,4,8,0,0,1,antenna 1 pointing"]
+  })
+}
+
+test "a line break is refused where it may hide a flag, and anywhere in the delays" with scenarios {
+  with_silent_antenna(() => {
+    rows = [`0,1,2,pointing,wind`, `0,5,6,pointing,"`, `1,8,9,pointing,"`]
+    write_file("flags.csv", "antenna,start,end,reason,note\n" + rows.join("\n") + "\n")
+    expect run_command("-i 4 -f flags.csv -o out a.bca b.bca")
+      == refusal(`"flags.csv": line 3: a quote runs on to a later line, and may be hiding a flag`)
+
+    write_file("delays.csv", "antenna,delay,note\n1,2,\"north,\nold\"\n")
+    expect run_command("-i 4 --delays delays.csv -o out a.bca b.bca")
+      == refusal(`"delays.csv": line 2: a cell has a line break`)
+    expect not main_host().run_function(() => io.exists("out"))
+  })
+}
+
+test "a stream that's late or repeated is refused before anything is written" with scenarios {
+  with_silent_antenna(() => {
+    write_file("again.bca", read_file_bytes("b.bca") else [])
+    expect run_command("-i 4 -o out a.bca b.bca again.bca")
+      == refusal("antenna 1 has two streams, b.bca and again.bca")
+
+    write_file("late.bca", record(1, 2, 10, [
+      1, 1, 2, 2, 4, 3, 4, 0, 1, 2, 0, 1, 3, 1, 2, 1, 2, 3, 0, 3,
+    ]))
+    expect run_command("-i 1 -o out a.bca late.bca")
+      == refusal(`"late.bca": the sample offset, 2, is larger than one integration, 1`)
+    expect not main_host().run_function(() => io.exists("out"))
+  })
+}
+
+test "a wrong option is named, and nothing is written" with scenarios {
+  with_silent_antenna(() => {
+    write_file("flags.csv", "antenna,start,end,reason\n")
+    for (options, message) in [
+      ("-f flags.csv -f flags.csv", "--flags was given twice"),
+      ("--every 0s", "--every: must be more than 0s"),
+    ] {
+      expect run_command("-i 4 {options} -o out a.bca b.bca")
+        == CommandResult { exit_code: 2, stderr: "correlate: {message} (see --help)\n" }
+    }
+
+    expect not main_host().run_function(() => io.exists("out"))
   })
 }
 
