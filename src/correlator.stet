@@ -109,81 +109,51 @@ pub fn run<E>(
   // Nor does any go on a baseline that has ended.
   claim before settle(progress, window, _, _) { window.span.start < progress.shared.end }
 
+  size = recording.integration
   var all_progress = starting_progress(recording), rows = Rows(), start: Size = 0
   proof rows_start_empty(rows, selection)
   while not all_progress.is_empty() and next_sample(recording, start) is some(first) {
-    invariant follows_each_baseline(all_progress, recording, start)
+    invariant baselines_are_at(start, all_progress, recording, selection)
+    invariant rows_are_at(start, rows, recording, selection)
     invariant has_settled_up_to(start, recording, selection)
-    invariant every progress in all_progress {
-      every signals: Signals {
-        if recorded(recording, progress.baseline, signals) {
-          progress.is_at(start, signals, recording.integration, selection)
-        }
-      }
-    }
-
-    invariant averages.are_keyed(rows)
-    invariant every baseline, _ in rows { shared_span(recording, baseline) is not none }
-    invariant every track: Track {
-      if selection.schedule is some(schedule) and is_track_of(track, recording, selection) {
-        track.is_at(start, rows, schedule) and track.has_written(0, start, schedule)
-      }
-    }
-
-    if not tasks.yield_now() { fail Interrupted {} }
-
-    max_integrations = max_window_outcomes.ceil_div(all_progress.size)
-    step = min(max_samples, max_integrations * recording.integration)
 
     // The window takes in the time before its first sample, which may be a whole integration.
-    window = read_window(recording, Span { start, end: first + step })
+    end = first + window_samples(all_progress.size, size, max_samples)
+    window = read_window(recording, Span { start, end })
     outcomes = settle_all(all_progress, window, recording, selection)
-    prove every track: Track {
-      every at, progress in all_progress {
-        if is_track_of(track, recording, selection) and progress.baseline == track.baseline {
-          leads_into(window, progress, track.signals, recording.integration, selection)
-            and track.explains(outcomes[at], window.span)
-        }
-      }
-    }
-
-    prove every track: Track {
-      if selection.schedule is some(schedule) and is_track_of(track, recording, selection) {
-        track.leads_into(rows, outcomes, window.span, schedule, recording.integration)
-      }
-    }
-
+    prove match_recording(outcomes, all_progress, window, recording, selection)
     discard_in_order(outcomes.flat_map(outcome => outcome.discards), report)
     if selection.schedule is some(schedule) {
-      averages.add_window(
-        edit rows,
-        outcomes,
-        window.span,
-        schedule,
-        recording.integration,
-        report_row,
-      )
+      averages.add_window(edit rows, outcomes, window.span, schedule, size, report_row)
     }
 
     all_progress = still_going(outcomes, window.span)
-    start = window.span.end
+    start = end
   }
 
   if selection.schedule is some(schedule) {
-    prove every track: Track {
-      if is_track_of(track, recording, selection) {
-        track.ends_at(start, rows, schedule, recording.integration)
-      }
-    }
-
-    averages.finish(edit rows, start, schedule, recording.integration, report_row)
+    averages.finish(edit rows, start, schedule, size, report_row)
   }
 
-  // A stream that outlasts all the others adds nothing more, but its frames still have to be
-  // intact.
+  check_remaining_frames(recording, start, max_samples)
+}
+
+fn stop_if_interrupted() {
+  if not tasks.yield_now() { fail Interrupted {} }
+}
+
+// The more baselines are still going, the fewer integrations a window can have.
+fn window_samples(baselines_going: Size, size: IntegrationSize, max_samples: Size) -> Size {
+  min(max_samples, max_window_outcomes.ceil_div(baselines_going) * size)
+}
+
+// A stream that outlasts all the others adds nothing more, but its frames still have to be intact.
+fn check_remaining_frames(recording: Recording, from: Size, max_samples: Size) {
+  var start = from
   while next_sample(recording, start) is some(first) {
-    if not tasks.yield_now() { fail Interrupted {} }
-    start = read_window(recording, Span { start, end: first + max_samples }).span.end
+    end = first + max_samples
+    _ = read_window(recording, Span { start, end })
+    start = end
   }
 }
 
@@ -303,6 +273,7 @@ fn read_window(recording: Recording, span: Span) -> Window {
     }
   }
 
+  stop_if_interrupted()
   blocks = cores.map(recording.streams, stream => stream.read(span))
   prove blocks.size == recording.streams.size
   prove every antenna, stream in recording.streams {
@@ -405,7 +376,7 @@ fn settle(
   }
 
   // A wide array's window takes too long for a signal to wait.
-  if not tasks.yield_now() { fail Interrupted {} }
+  stop_if_interrupted()
 
   outcome = integrate.advance(progress, window, size, selection)
   for at, kept in outcome.kept {

@@ -1,6 +1,53 @@
 // What holds between one window and the next, and what each window adds to that.
 part of correlator
 
+// Whether each baseline that goes on after this time is in the list, with the right sum so far.
+spec fn baselines_are_at(
+  time: Int,
+  all_progress: [Progress],
+  recording: Recording,
+  selection: Selection,
+) -> Bool {
+  follows_each_baseline(all_progress, recording, time) and every progress in all_progress {
+    every signals: Signals {
+      if recorded(recording, progress.baseline, signals) {
+        progress.is_at(time, signals, recording.integration, selection)
+      }
+    }
+  }
+}
+
+// Whether the calls so far have written each interval that ends by this time, and the rows hold
+// what has been settled of the next.
+spec fn rows_are_at(time: Int, rows: Rows, recording: Recording, selection: Selection) -> Bool {
+  averages.are_keyed(rows)
+    and (every baseline, _ in rows { shared_span(recording, baseline) is not none })
+    and every track: Track {
+      if selection.schedule is some(schedule) and is_track_of(track, recording, selection) {
+        track.is_at(time, rows, schedule) and track.has_written(0, time, schedule)
+      }
+    }
+}
+
+// Whether each outcome is just what its baseline's two files give in the window.
+spec fn match_recording(
+  outcomes: [Outcome],
+  all_progress: [Progress],
+  window: Window,
+  recording: Recording,
+  selection: Selection,
+) -> Bool {
+  every track: Track {
+    every at, progress in all_progress {
+      if is_track_of(track, recording, selection) and progress.baseline == track.baseline {
+        leads_into(window, progress, track.signals, recording.integration, selection)
+          and outcomes.get(at) is some(outcome)
+          and track.explains(outcome, window.span)
+      }
+    }
+  }
+}
+
 // Whether the list has one entry for each baseline whose antennas recorded together at this time or
 // later, and no others.
 spec fn follows_each_baseline(all_progress: [Progress], recording: Recording, time: Int) -> Bool {
