@@ -13,9 +13,14 @@ import ./visibility { IntegrationSize, Sum }
 // What one baseline has in one interval.
 pub data Row { baseline: Baseline, kept: BaselineSum = BaselineSum {}, discarded: Int = 0 }
 
-// The rows of the interval that's under way. They all come in with one window's outcomes, so they
-// are in order of baseline. The row of a baseline that has ended waits here for the interval's end.
-pub type Rows = Map<Baseline, Row>
+// The rows of the interval that's under way, in order of baseline number, as they're reported.
+//
+// A baseline gets its row when it first has an outcome in the interval. So one that ends partway
+// through keeps its row until the interval is over, and has none in any later interval.
+pub type Rows { by_baseline: List<Row> }
+  claim are_in_order(@by_baseline)
+
+pub fn Rows.new() -> Rows { Rows { by_baseline: [] } }
 
 // What a row stands for in a claim.
 pub spec data Totals { sum: Sum = Sum {}, kept: Int = 0, discarded: Int = 0 }
@@ -77,8 +82,8 @@ pub fn add_window<E>(
   size: IntegrationSize,
   report: fn(Interval, Row) fails E,
 ) {
-  proved require are_keyed(rows), are_distinct(outcomes)
-  claim are_keyed(rows) and come_from(rows, old rows, outcomes)
+  proved require are_distinct(outcomes)
+  claim come_from(rows, old rows, outcomes)
   claim before write(interval, baseline, row, _) {
     schedule.has(interval, size)
       and row.baseline == baseline
@@ -101,7 +106,7 @@ pub fn add_window<E>(
   proof intervals_are_apart(schedule, size)
   var integration: Size = window.start / size
   while integration * size < window.end {
-    invariant are_keyed(rows) and come_from(rows, old rows, outcomes)
+    invariant come_from(rows, old rows, outcomes)
     invariant integration >= window.start / size
     invariant integration == window.start / size or is_boundary(integration, schedule, size)
     invariant every track: Track {
@@ -134,9 +139,6 @@ pub fn add_window<E>(
     if interval.end * size <= window.end {
       proof is_over_by(interval, window.end)
       close(edit rows, interval, report)
-
-      // Empty rows are used again, which is quicker, unless some are of baselines that have ended.
-      if rows.size > outcomes.size { rows.clear() }
     }
 
     proof leaves_interval(rows, window, integration, interval, schedule, size)
@@ -152,7 +154,6 @@ pub fn finish<E>(
   size: IntegrationSize,
   report: fn(Interval, Row) fails E,
 ) {
-  proved require are_keyed(rows)
   claim before write(interval, baseline, row, _) {
     schedule.has(interval, size)
       and row.baseline == baseline
@@ -189,17 +190,49 @@ pub fn finish<E>(
 }
 
 fn add_outcomes(edit rows: Rows, outcomes: [Outcome], interval: Interval) {
-  proved require are_keyed(rows), are_distinct(outcomes)
-  claim are_keyed(rows) and come_from(rows, old rows, outcomes)
+  proved require are_distinct(outcomes)
+  claim come_from(rows, old rows, outcomes)
   claim if succeeds { have_gained(rows, old rows, outcomes, interval) }
 
+  var next: Size = 0
   for at, outcome in outcomes {
-    invariant are_keyed(rows) and come_from(rows, old rows, outcomes)
+    invariant come_from(rows, old rows, outcomes)
     invariant have_gained(rows, old rows, outcomes[..at], interval)
 
-    baseline = outcome.progress.baseline
-    rows.get_or_insert(baseline, Row { baseline }).add(outcome, interval)
+    next = rows.add(outcome, interval, guess: next) + 1
   }
+}
+
+// Adds the outcome to its baseline's row, and returns that row's index.
+fn Rows.add(edit self, outcome: Outcome, interval: Interval, guess: Size) -> Size {
+  spec own = outcome.progress.baseline
+
+  claim if succeeds {
+    has_gained(row_of(self, own), row_of(old self, own), outcome, interval)
+  }
+
+  claim every other: Baseline {
+    other == own or identical(@get(other), (old self).get(other))
+  }
+
+  baseline = outcome.progress.baseline
+  at = @index_for(baseline, guess)
+  if @by_baseline.get(at)?.baseline != baseline { @by_baseline.insert(at, Row { baseline }) }
+  @by_baseline[at].add(outcome, interval)
+  at
+}
+
+// Where the baseline's row is, or else where it belongs. Outcomes come in the same order as rows,
+// so it's usually at the `guess` or after all the others, and needs no search.
+fn Rows.index_for(self, baseline: Baseline, guess: Size) -> Size {
+  claim result <= @by_baseline.size and every at, row in @by_baseline {
+    (at < result) == (row.baseline.number() < baseline.number())
+  }
+
+  if @by_baseline.get(guess)?.baseline == baseline { return guess }
+  last = @by_baseline.last() else return 0
+  if last.baseline.number() < baseline.number() { return @by_baseline.size }
+  @by_baseline.partition_point(row => row.baseline.number() < baseline.number())
 }
 
 fn Row.add(edit self, outcome: Outcome, interval: Interval) {
@@ -245,13 +278,10 @@ fn Row.add(edit self, outcome: Outcome, interval: Interval) {
   }
 }
 
+// Reports the rows that have anything, and leaves none for the next interval.
 fn close<E>(edit rows: Rows, interval: Interval, report: fn(Interval, Row) fails E) {
-  proved require are_keyed(rows)
-  claim are_keyed(rows) and come_from(rows, old rows, [])
-  claim if succeeds {
-    every _, row in rows { row.holds(Totals {}) }
-  }
-
+  claim come_from(rows, old rows, [])
+  claim if succeeds { rows.is_empty() }
   claim before write(written, baseline, row, _) {
     written == interval
       and baseline == row.baseline
@@ -261,17 +291,13 @@ fn close<E>(edit rows: Rows, interval: Interval, report: fn(Interval, Row) fails
 
   claim if succeeds { has_closed(old rows, interval) }
 
-  for baseline, edit row in rows {
-    invariant every each: Interval {
-      every other: Baseline {
-        write(each, other).calls.size
-          == Int(each == interval and is_due(old rows, other) and not _rest.has(other))
-      }
-    }
+  for at, row in rows.by_baseline {
+    invariant has_closed_first(at, rows, interval)
 
-    if row.kept.integrations + row.discarded > 0 { write(interval, baseline, row, report) }
-    row = Row { baseline }
+    if row.kept.integrations + row.discarded > 0 { write(interval, row.baseline, row, report) }
   }
+
+  rows.by_baseline.clear()
 }
 
 // The claims count the calls of this function by interval and baseline.

@@ -54,6 +54,31 @@ pub spec fn Track.explains(self, outcome: Outcome, window: Span) -> Bool {
     }
 }
 
+spec fn are_in_order(rows: [Row]) -> Bool {
+  every later in 0..rows.size {
+    every earlier in 0..later {
+      rows[earlier].baseline.number() < rows[later].baseline.number()
+    }
+  }
+}
+
+pub spec fn Rows.is_empty(self) -> Bool { @by_baseline.is_empty() }
+
+pub spec fn Rows.has(self, baseline: Baseline) -> Bool { @get(baseline) is not none }
+
+spec fn Rows.get(self, baseline: Baseline) -> Row? {
+  claim match result {
+    some(found) => found.baseline == baseline and any row in @by_baseline { identical(row, found) }
+    none => true
+  }
+
+  claim every row in @by_baseline {
+    if row.baseline == baseline { result is some(found) and identical(found, row) }
+  }
+
+  @by_baseline[try @by_baseline.find_where(row => row.baseline == baseline)]
+}
+
 // A row that isn't there stands for an empty one.
 spec fn row_of(rows: Rows, baseline: Baseline) -> Row { rows.get(baseline) else Row { baseline } }
 
@@ -132,8 +157,16 @@ spec fn has_closed(rows: Rows, own: Interval) -> Bool {
   }
 }
 
-pub spec fn are_keyed(rows: Rows) -> Bool {
-  every baseline, row in rows { row.baseline == baseline }
+spec fn has_closed_first(count: Int, rows: Rows, own: Interval) -> Bool {
+  every interval: Interval {
+    every baseline: Baseline {
+      write(interval, baseline).calls.size == Int(
+        interval == own
+          and is_due(rows, baseline)
+          and any at, row in rows.by_baseline { at < count and row.baseline == baseline }
+      )
+    }
+  }
 }
 
 pub spec fn are_distinct(outcomes: [Outcome]) -> Bool {
@@ -149,7 +182,9 @@ pub spec fn has_outcome(outcomes: [Outcome], baseline: Baseline) -> Bool {
 }
 
 pub spec fn come_from(rows: Rows, before: Rows, outcomes: [Outcome]) -> Bool {
-  every baseline, _ in rows { before.has(baseline) or has_outcome(outcomes, baseline) }
+  every baseline: Baseline {
+    if rows.has(baseline) { before.has(baseline) or has_outcome(outcomes, baseline) }
+  }
 }
 
 // Whether each outcome has gone into its own baseline's row, and no other row has changed.

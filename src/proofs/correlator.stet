@@ -20,8 +20,9 @@ spec fn baselines_are_at(
 // Whether the calls so far have written each interval that ends by this time, and the rows hold
 // what has been settled of the next.
 spec fn rows_are_at(time: Int, rows: Rows, recording: Recording, selection: Selection) -> Bool {
-  averages.are_keyed(rows)
-    and (every baseline, _ in rows { shared_span(recording, baseline) is not none })
+  (every baseline: Baseline {
+    if rows.has(baseline) { shared_span(recording, baseline) is not none }
+  })
     and every track: Track {
       if selection.schedule is some(schedule) and is_track_of(track, recording, selection) {
         track.is_at(time, rows, schedule) and track.has_written(0, time, schedule)
