@@ -1,3 +1,5 @@
+import ./tables { BadTable }
+
 const header = "antenna,delay\n"
 
 // Reads a table for three streams, in a run whose integrations have 10 samples.
@@ -13,7 +15,9 @@ test "a table may have spaces, CR LF and more columns" {
 }
 
 test "a table needs its header" {
-  expect listed(each("", "1,2\n", "antenna\n1\n", "antenna, delay\n")) fails BadTable.missing_header
+  expect listed(
+    each("", "1,2\n", "antenna\n1\n", "antenna, delay\n")
+  ) fails BadTable.missing_header(_)
 }
 
 test "a delay that isn't a count of samples is refused" {
@@ -23,11 +27,11 @@ test "a delay that isn't a count of samples is refused" {
 }
 
 test "an antenna needs a stream, even for no delay" {
-  expect listed(header + "0,1\n3,0") fails BadTable.no_stream(3, 3)
+  expect listed(header + "0,1\n3,0") fails BadDelay.no_stream(3, 3)
 }
 
 test "an antenna that's listed twice is refused, with both of its lines" {
-  expect listed(header + "1,{each(0, 1)}\n0,0\n\n1,1") fails BadTable.repeated(5, 1, 2)
+  expect listed(header + "1,{each(0, 1)}\n0,0\n\n1,1") fails BadDelay.repeated(5, 1, 2)
 }
 
 test "a line break in any cell is refused" {
@@ -39,8 +43,8 @@ test "a line break in any cell is refused" {
 
 test "a delay may bring an offset up to one integration, and no further" {
   expect listed(header + "0,10\n1,6\n2,0") == [10, 6, 0]
-  expect listed(header + each("0,11", "1,7", "2,1")) fails BadTable.offset_too_large(2, 11, 10)
-  expect listed(header + "2,72057594037927936") fails BadTable.offset_too_large(2, _, 10)
+  expect listed(header + each("0,11", "1,7", "2,1")) fails BadDelay.offset_too_large(2, 11, 10)
+  expect listed(header + "2,72057594037927936") fails BadDelay.offset_too_large(2, _, 10)
 }
 
 type AntennaNumber = Int where 0 <= it <= 3

@@ -2,6 +2,7 @@
 import csv
 import ./baselines { Antenna, AntennaCount, Baseline }
 import ./spans { Span, SpanSet }
+import ./tables
 
 pub type Reason = pointing | interference
 pub data Flag { antenna: Antenna, span: Span, reason: Reason }
@@ -76,14 +77,13 @@ pub fn FlagLog.causes(self, baseline: Baseline, period: Span) -> List<Cause> {
   ].filter(cause => @has(cause, period))
 }
 
-data Row { antenna: Antenna, start: Size, end: Size, reason: Reason }
+data FlagLine { antenna: Antenna, start: Size, end: Size, reason: Reason }
 
-Row is csv.Csv
+FlagLine is csv.Csv
 
-const columns: List<Text> = ["antenna", "start", "end", "reason"]
+const commas_in_a_flag = csv.column_names<FlagLine>().size - 1
 
 pub type BadLog =
-  | missing_header
   | no_stream(line: Int, antenna: Antenna)
   | empty_span(line: Int)
   | hidden_row(line: Int)
@@ -91,7 +91,6 @@ pub type BadLog =
 BadLog is Shown {
   fn text(self) -> LogLine {
     match self {
-      :missing_header => "the first line has to be antenna,start,end,reason"
       :no_stream(line, antenna) => "line {line}: there's no stream for antenna {antenna}"
       :empty_span(line) => "line {line}: the end has to come after the start"
       :hidden_row(line) => "line {line}: a quote runs on to a later line, and may be hiding a flag"
@@ -99,26 +98,21 @@ BadLog is Shown {
   }
 }
 
-// Two stray quotes, such as ditto marks, turn the rows between them into one valid cell. It then
-// has a line break, and at least the commas of one flag.
-fn may_hide_row(cell: Str) -> Bool {
-  (cell.has('\n') or cell.has('\r')) and cell.count(",") >= columns.size - 1
+// Unlike the other tables, the log allows a line break, as in an observer's note. But a cell that
+// also has the commas of one flag may be rows that two stray quotes have run together.
+fn refuse_hidden_row(cell: Str, line: Int) {
+  if cell.count(",") >= commas_in_a_flag { fail BadLog.hidden_row(line) }
 }
 
 // Reads a log in CSV. A row that could flag nothing is refused, since it's likely to be a typing
 // mistake that would let bad data through.
 pub fn parse(text: Str, antennas: AntennaCount) -> FlagLog {
-  var reader = csv.named_reader(text, ','), flags = List<Flag>()
-  if not columns.all(column => reader.names.has(column)) { fail BadLog.missing_header }
-  if reader.names.any(name => may_hide_row(name)) { fail BadLog.hidden_row(reader.line) }
-
-  while reader.next() {
-    if reader.row.any(cell => may_hide_row(cell)) { fail BadLog.hidden_row(reader.line) }
-    row = reader.decode<Row>(csv.RecordOptions { trim_cells: true })
-    if row.antenna >= antennas { fail BadLog.no_stream(reader.line, row.antenna) }
-    span = spans.between(row.start, row.end) else fail BadLog.empty_span(reader.line)
+  var flags = List<Flag>()
+  tables.each_row(text, refuse_hidden_row, (row: FlagLine, line: Int) => {
+    if row.antenna >= antennas { fail BadLog.no_stream(line, row.antenna) }
+    span = spans.between(row.start, row.end) else fail BadLog.empty_span(line)
     flags.push(Flag { antenna: row.antenna, span, reason: row.reason })
-  }
+  })
 
   FlagLog.of(flags)
 }

@@ -1,3 +1,5 @@
+import ./tables { BadTable }
+
 const header = "antenna,start,end,reason\n"
 
 fn causes(rows: Str, lower: Antenna, upper: Antenna) -> List<(Antenna, Reason)> {
@@ -64,7 +66,7 @@ test "whatever the notes say, a log is read in full or refused" (
   column: Column,
   has_cr: Bool,
 ) {
-  var lines: List<Text> = [with_note(columns, column, heading)]
+  var lines: List<Text> = [with_note(["antenna", "start", "end", "reason"], column, heading)]
   for (flag, note) in rows {
     cells: List<Text> = [
       "{flag.antenna}",
@@ -90,8 +92,8 @@ test "a log may have no flags, spaces, CR LF and more columns" {
 }
 
 test "a mistake in the log is refused" {
-  expect parse("0,1,2,pointing\n", 2) fails BadLog.missing_header
-  expect parse("", 2) fails BadLog.missing_header
+  expect parse("0,1,2,pointing\n", 2) fails BadTable.missing_header(_)
+  expect parse("", 2) fails BadTable.missing_header(_)
   expect parse(header + "0,1,2,pointing\n2,1,2,pointing", 2) fails BadLog.no_stream(3, 2)
   expect parse(header + each("0,5,5,pointing", "0,6,5,pointing"), 2) fails BadLog.empty_span(2)
 }

@@ -73,17 +73,21 @@ table Output   | file: Str {
   live         | "live.json"
 }
 
+// Reads one of the tables, and names its file if it has a mistake.
+fn read_table<T: Owned, E: Shown>(file: cli.File, parse: fn(Str) -> T fails E) -> T {
+  path = file.path()
+  text = io.read_text(path)
+  parse(text) catch e { fail error.other("{path}: {system.unquoted_line("{e}")}") }
+}
+
 // Opens the streams, and moves each by its antenna's delay.
 fn open_recording(options: Options) -> Recording {
   claim never uses files except [files.read]
 
   var recording = stream.open_all(options.streams.map(file => file.path()), options.integration)
-  path = options.delays?.path() else return recording
-  text = io.read_text(path)
-  by_antenna = delays.parse(text, recording.offsets(), recording.integration) catch e {
-    fail error.other("{path}: {system.unquoted_line("{e}")}")
-  }
-
+  file = options.delays else return recording
+  by_antenna =
+    read_table(file, text => delays.parse(text, recording.offsets(), recording.integration))
   recording.delay(by_antenna)
   recording
 }
@@ -93,19 +97,15 @@ fn read_flags(file: cli.File?, antennas: AntennaCount) -> FlagLog {
     any flags.parse(_, _) returned parsed { parsed.flags == result.flags }
   }
 
-  path = file?.path() else return FlagLog.of([])
-  text = io.read_text(path)
-  flags.parse(text, antennas) catch e { fail error.other("{path}: {system.unquoted_line("{e}")}") }
+  log_file = file else return FlagLog.of([])
+  read_table(log_file, text => flags.parse(text, antennas))
 }
 
 // Returns none if the user asked for neither scans nor intervals.
 fn read_schedule(options: Options, recording: Recording) -> Schedule? {
-  path = options.scans?.path()
+  file = options.scans
     else return scans.whole_run(recording.end(), options.integration, try options.average)
-  text = io.read_text(path)
-  scans.parse(text, options.integration, options.average) catch e {
-    fail error.other("{path}: {system.unquoted_line("{e}")}")
-  }
+  read_table(file, text => scans.parse(text, options.integration, options.average))
 }
 
 // A run replaces nothing, so a folder never mixes two runs' results, and no input is overwritten.

@@ -223,6 +223,7 @@ test "bad input is refused, and no results are written" with scenarios {
       ("a b b", "antenna 1 has two streams, b and b"),
       ("a flags", `"flags": this isn't an antenna's stream`),
       ("a b late", `"late": the sample offset, 3, is larger than one integration, 2`),
+      ("-f scans a b", `"scans": the first line has to be antenna,start,end,reason`),
       ("-f bad_flags a b", `"bad_flags": line 2: there's no stream for antenna 2`),
       ("a b damaged", `"damaged": frame 1's checksum is wrong`),
     ] {

@@ -1,6 +1,7 @@
 // The scan list: when the array looked at each source.
 import csv
 import ./spans { Span }
+import ./tables
 import ./visibility { IntegrationSize }
 
 pub data Scan { source: Text, span: Span }
@@ -83,16 +84,12 @@ pub fn whole_run(end: Size, size: IntegrationSize, average: Average) -> Schedule
   Schedule { scans: [Scan { source: "", span }], average }
 }
 
-data Row { source: Text, start: Size, end: Size }
+data ScanLine { source: Text, start: Size, end: Size }
 
-Row is csv.Csv
-
-const columns: List<Text> = ["source", "start", "end"]
+ScanLine is csv.Csv
 
 pub type BadList =
-  | missing_header
   | no_scans
-  | line_break(line: Int)
   | empty_source(line: Int)
   | too_short(line: Int)
   | overlap(line: Int, other: Int)
@@ -100,9 +97,7 @@ pub type BadList =
 BadList is Shown {
   fn text(self) -> LogLine {
     match self {
-      :missing_header => "the first line has to be source,start,end"
       :no_scans => "there are no scans"
-      :line_break(line) => "line {line}: a cell has a line break"
       :empty_source(line) => "line {line}: the source is empty"
       :too_short(line) => "line {line}: the scan holds no whole integration"
       :overlap(line, other) => "line {line}: the scan overlaps the one on line {other}"
@@ -110,25 +105,17 @@ BadList is Shown {
   }
 }
 
-// Two stray quotes would turn the scans between them into one such cell.
-fn has_line_break(cells: [Text]) -> Bool { cells.any(cell => cell.has('\n') or cell.has('\r')) }
-
 // Returns each scan with its line, in the order of the file.
 fn read_rows(text: Str, size: IntegrationSize) -> List<(Scan, Int)> {
-  var reader = csv.named_reader(text, ','), rows = List<(Scan, Int)>()
-  if not columns.all(column => reader.names.has(column)) { fail BadList.missing_header }
-  if has_line_break(reader.names) { fail BadList.line_break(reader.line) }
-
-  while reader.next() {
-    if has_line_break(reader.row) { fail BadList.line_break(reader.line) }
-    row = reader.decode<Row>(csv.RecordOptions { trim_cells: true })
-    if row.source.is_blank() { fail BadList.empty_source(reader.line) }
-    span = spans.between(row.start, row.end) else fail BadList.too_short(reader.line)
+  var rows = List<(Scan, Int)>()
+  tables.each_row(text, tables.refuse_any_line_break, (row: ScanLine, line: Int) => {
+    if row.source.is_blank() { fail BadList.empty_source(line) }
+    span = spans.between(row.start, row.end) else fail BadList.too_short(line)
     scan = Scan { source: row.source, span }
     (first, end) = scan.integrations(size)
-    if first >= end { fail BadList.too_short(reader.line) }
-    rows.push((scan, reader.line))
-  }
+    if first >= end { fail BadList.too_short(line) }
+    rows.push((scan, line))
+  })
 
   rows
 }

@@ -1,3 +1,5 @@
+import ./tables { BadTable }
+
 const header = "source,start,end\n"
 
 fn listed(text: Str) -> List<(Text, Size, Size)> {
@@ -15,7 +17,7 @@ test "a list may have quotes, spaces, CR LF and more columns" {
 }
 
 test "a list needs its header and a scan" {
-  expect listed(each("", "3C286,0,4\n", "source,start\n3C286,0\n")) fails BadList.missing_header
+  expect listed(each("", "3C286,0,4\n", "source,start\n3C286,0\n")) fails BadTable.missing_header(_)
   expect listed(header + each("", "\n\n")) fails BadList.no_scans
 }
 
@@ -35,9 +37,9 @@ test "scans that share a sample are refused, with both of their lines" {
 
 test "a line break in any cell is refused" {
   note = "\"" + each("\n", "\r", "\r\n") + "\""
-  expect listed("source,start,end,{note}\na,0,4,") fails BadList.line_break(1)
-  expect listed("source,start,end,note\na,0,4,\nb,4,8,{note}") fails BadList.line_break(3)
-  expect listed(header + "{note},0,4") fails BadList.line_break(2)
+  expect listed("source,start,end,{note}\na,0,4,") fails BadTable.line_break(1)
+  expect listed("source,start,end,note\na,0,4,\nb,4,8,{note}") fails BadTable.line_break(3)
+  expect listed(header + "{note},0,4") fails BadTable.line_break(2)
 }
 
 test "a time that isn't a count of samples is refused" {
