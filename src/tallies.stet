@@ -27,7 +27,8 @@ pub TooLarge is Shown {
   }
 }
 
-// The scans have operations of their own, so that a run with no scans doesn't pay for them.
+// The scans have operations of their own. A call of a port isn't fitted to its arguments, so one
+// that took an optional scan would make a credit slower, even in a run with no scans.
 pub port Accounts {
   tally(antenna: Int) readonly -> Visibility
   set_tally(antenna: Int, tally: Visibility)
@@ -41,25 +42,24 @@ pub port Accounts {
   set_scan_sum(upper: Int, scan: Size, lower: Antenna, sum: BaselineSum)
 }
 
-data ScanAccount { tally: Visibility = Visibility {}, sums: List<BaselineSum> = [] }
+// One antenna's sums, for the whole run or for one scan. A baseline's sum is on its upper antenna's
+// page, at its lower antenna's index.
+data Page { tally: Visibility = Visibility {}, sums: List<BaselineSum> = [] }
 
-// A baseline's sum is in its upper antenna's account, at its lower antenna's index. The scans'
-// lists grow as they're written to, so a scan that's never reached takes no memory.
-pub locked type Account {
-  tally: Visibility = Visibility {},
-  sums: List<BaselineSum>,
-  scans: List<ScanAccount> = [],
-}
+// The whole run's page stays apart from the scans'. It has its full size from the start, so a run
+// with no scans never pays for finding or growing a page. The scans' grow as they're written to, so
+// a scan that's never reached takes no memory.
+pub locked type Account { whole_run: Page, scans: List<Page> = [] }
 
 pub Account is Accounts {
-  fn tally(self, _antenna: Int) -> Visibility { @tally }
+  fn tally(self, _antenna: Int) -> Visibility { @whole_run.tally }
 
-  fn set_tally(edit self, _antenna: Int, tally: Visibility) { @tally = tally }
+  fn set_tally(edit self, _antenna: Int, tally: Visibility) { @whole_run.tally = tally }
 
-  fn baseline_sum(self, _upper: Int, lower: Antenna) -> BaselineSum { @sums[lower] }
+  fn baseline_sum(self, _upper: Int, lower: Antenna) -> BaselineSum { @whole_run.sums[lower] }
 
   fn set_baseline_sum(edit self, _upper: Int, lower: Antenna, sum: BaselineSum) {
-    @sums[lower] = sum
+    @whole_run.sums[lower] = sum
   }
 
   fn scans_reached(self, _antenna: Int) -> Size { @scans.size }
@@ -69,7 +69,7 @@ pub Account is Accounts {
   }
 
   fn set_scan_tally(edit self, _antenna: Int, scan: Size, tally: Visibility) {
-    @scans.grow_to(scan + 1, ScanAccount {})
+    @scans.grow_to(scan + 1, Page {})
     @scans[scan].tally = tally
   }
 
@@ -78,55 +78,70 @@ pub Account is Accounts {
   }
 
   fn set_scan_sum(edit self, upper: Int, scan: Size, lower: Antenna, sum: BaselineSum) {
-    @scans.grow_to(scan + 1, ScanAccount {})
+    @scans.grow_to(scan + 1, Page {})
     @scans[scan].sums.grow_to(upper, BaselineSum {})
     @scans[scan].sums[lower] = sum
   }
 }
 
 pub fn new_accounts(antennas: AntennaCount) -> List<Account> {
-  List.filled_by(antennas, antenna => Account { sums: List.filled(antenna, BaselineSum {}) })
+  List.filled_by(antennas, antenna => Account {
+    whole_run: Page { sums: List.filled(antenna, BaselineSum {}) },
+  })
 }
 
 // Adds one integration to its baseline and to both antennas, for the whole run and for its scan if
 // it has one, in one step. If it fails, it has added to none of them.
 pub fn credit(baseline: Baseline, visibility: Visibility, scan: Size? = none) {
-  Baseline { lower, upper } = baseline
-  atomic Accounts[lower, upper] {
-    lower_tally = Accounts.tally(lower).checked_add(visibility) else fail TooLarge { baseline }
-    upper_tally = Accounts.tally(upper).checked_add(visibility) else fail TooLarge { baseline }
-    before = Accounts.baseline_sum(upper, lower)
-    sum = before.checked_add(visibility) else fail TooLarge { baseline }
-    if scan is some(number) { credit_scan(baseline, visibility, number) }
+  atomic Accounts[baseline.lower, baseline.upper] {
+    whole_run = with_added(baseline, none, visibility)
+    if scan is some(number) {
+      store(baseline, number, with_added(baseline, number, visibility))
+    }
 
-    Accounts.set_tally(lower, lower_tally)
-    Accounts.set_tally(upper, upper_tally)
-    Accounts.set_baseline_sum(upper, lower, sum)
+    store(baseline, none, whole_run)
   }
 }
 
-fn credit_scan(baseline: Baseline, visibility: Visibility, scan: Size) {
-  Baseline { lower, upper } = baseline
-  lower_tally = Accounts.scan_tally(lower, scan).checked_add(visibility)
-    else fail TooLarge { baseline }
-  upper_tally = Accounts.scan_tally(upper, scan).checked_add(visibility)
-    else fail TooLarge { baseline }
-  before = Accounts.scan_sum(upper, scan, lower)
-  sum = before.checked_add(visibility) else fail TooLarge { baseline }
+// The three sums that a baseline's integration goes into.
+data Entries { lower_tally: Visibility, upper_tally: Visibility, sum: BaselineSum }
 
-  Accounts.set_scan_tally(lower, scan, lower_tally)
-  Accounts.set_scan_tally(upper, scan, upper_tally)
-  Accounts.set_scan_sum(upper, scan, lower, sum)
+// Here and below, a `scan` of none stands for the whole run. These are inline, so that each caller
+// is left with just the operations that it needs.
+inline fn with_added(baseline: Baseline, scan: Size?, visibility: Visibility) -> Entries {
+  Baseline { lower, upper } = baseline
+  lower_tally = read_tally(lower, scan).checked_add(visibility) else fail TooLarge { baseline }
+  upper_tally = read_tally(upper, scan).checked_add(visibility) else fail TooLarge { baseline }
+  sum = read_sum(baseline, scan).checked_add(visibility) else fail TooLarge { baseline }
+  Entries { lower_tally, upper_tally, sum }
+}
+
+inline fn store(baseline: Baseline, scan: Size?, entries: Entries) {
+  Baseline { lower, upper } = baseline
+  if scan is some(number) {
+    Accounts.set_scan_tally(lower, number, entries.lower_tally)
+    Accounts.set_scan_tally(upper, number, entries.upper_tally)
+    Accounts.set_scan_sum(upper, number, lower, entries.sum)
+  } else {
+    Accounts.set_tally(lower, entries.lower_tally)
+    Accounts.set_tally(upper, entries.upper_tally)
+    Accounts.set_baseline_sum(upper, lower, entries.sum)
+  }
+}
+
+inline fn read_tally(antenna: Int, scan: Size?) -> Visibility {
+  number = scan else return Accounts.tally(antenna)
+  Accounts.scan_tally(antenna, number)
+}
+
+inline fn read_sum(baseline: Baseline, scan: Size?) -> BaselineSum {
+  number = scan else return Accounts.baseline_sum(baseline.upper, baseline.lower)
+  Accounts.scan_sum(baseline.upper, number, baseline.lower)
 }
 
 pub fn snapshot(antennas: AntennaCount) -> Snapshot {
   pairs = baselines.all(antennas)
-  atomic Accounts {
-    Snapshot {
-      tallies: List.filled_by(antennas, antenna => Accounts.tally(antenna)),
-      baselines: pairs.map(pair => Accounts.baseline_sum(pair.upper, pair.lower)),
-    }
-  }
+  atomic Accounts { read_snapshot(antennas, pairs, none) }
 }
 
 // Returns the whole run's sums, and from the same instant each scan's, by its number. The list ends
@@ -135,16 +150,14 @@ pub fn snapshot_with_scans(antennas: AntennaCount) -> (Snapshot, List<Snapshot>)
   pairs = baselines.all(antennas)
   atomic Accounts {
     reached = List.filled_by(antennas, antenna => Accounts.scans_reached(antenna)).max() else 0
-    by_scan = List.filled_by(reached, scan => Snapshot {
-      tallies: List.filled_by(antennas, antenna => Accounts.scan_tally(antenna, scan)),
-      baselines: pairs.map(pair => Accounts.scan_sum(pair.upper, scan, pair.lower)),
-    })
+    by_scan = List.filled_by(reached, scan => read_snapshot(antennas, pairs, scan))
+    (read_snapshot(antennas, pairs, none), by_scan)
+  }
+}
 
-    whole_run = Snapshot {
-      tallies: List.filled_by(antennas, antenna => Accounts.tally(antenna)),
-      baselines: pairs.map(pair => Accounts.baseline_sum(pair.upper, pair.lower)),
-    }
-
-    (whole_run, by_scan)
+fn read_snapshot(antennas: AntennaCount, pairs: [Baseline], scan: Size?) -> Snapshot {
+  Snapshot {
+    tallies: List.filled_by(antennas, antenna => read_tally(antenna, scan)),
+    baselines: pairs.map(pair => read_sum(pair, scan)),
   }
 }

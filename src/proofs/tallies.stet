@@ -55,6 +55,12 @@ Unshared is Accounts {
     claim if lower < upper { sets_sum(old @accounts, @accounts, lower, upper, scan, sum) }
 
     @accounts[upper].set_scan_sum(upper, scan, lower, sum)
+
+    // The lists grow by empty sums, which are whole.
+    prove Visibility {}.is_whole()
+    prove if is_well_formed(old @accounts) and sum.total.is_whole() {
+      every page in @accounts[upper].scans { page.is_whole() }
+    }
   }
 }
 
@@ -315,7 +321,7 @@ spec fn tally_in(accounts: [Account], antenna: Int, scan: Size?) -> Visibility {
   opaque
 
   account = accounts.get(antenna) else return Visibility {}
-  number = scan else return account.tally
+  number = scan else return account.whole_run.tally
   account.scans.get(number)?.tally else Visibility {}
 }
 
@@ -328,20 +334,20 @@ spec fn sum_in(accounts: [Account], baseline: Baseline, scan: Size?) -> Baseline
 spec fn between(accounts: [Account], first: Int, second: Int, scan: Size?) -> BaselineSum {
   if first == second { return BaselineSum {} }
   account = accounts.get(max(first, second)) else return BaselineSum {}
-  number = scan else return account.sums.get(min(first, second)) else BaselineSum {}
+  number = scan else return account.whole_run.sums.get(min(first, second)) else BaselineSum {}
   account.scans.get(number)?.sums.get(min(first, second)) else BaselineSum {}
 }
 
 spec fn is_well_formed(accounts: [Account]) -> Bool {
   accounts.size <= baselines.max_antennas and every antenna, account in accounts {
-    account.sums.size == antenna
-      and are_whole(account.tally, account.sums)
-      and every scan in account.scans { are_whole(scan.tally, scan.sums) }
+    account.whole_run.sums.size == antenna
+      and account.whole_run.is_whole()
+      and every page in account.scans { page.is_whole() }
   }
 }
 
-spec fn are_whole(tally: Visibility, sums: [BaselineSum]) -> Bool {
-  tally.is_whole() and every sum in sums { sum.total.is_whole() }
+spec fn Page.is_whole(self) -> Bool {
+  @tally.is_whole() and every sum in @sums { sum.total.is_whole() }
 }
 
 spec fn tallies_match_baselines(accounts: [Account]) -> Bool {
