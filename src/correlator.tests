@@ -447,13 +447,13 @@ test "a sum that's too large is the failure, though it interrupts the other base
 }
 
 // The part of live.json that tells the solver what each baseline has.
-data Published { baselines: List<PublishedSum> }
-data PublishedSum { real: Int, imaginary: Int, weight: Int }
+data Seen { baselines: List<SeenSum> }
+data SeenSum { real: Int, imaginary: Int, weight: Int }
 
-Published is Json
+Seen is Json
 
 fn published_totals() -> List<Visibility>? {
-  seen = try json.try_decode<Published>(try Fs.files.get("live.json")?.utf8())
+  seen = try json.try_decode<Seen>(try Fs.files.get("live.json")?.utf8())
   seen.baselines.map(sum => Visibility {
     real: F64(sum.real),
     imaginary: F64(sum.imaginary),
@@ -472,7 +472,7 @@ fn solver_sees_whole_integrations(stages: [List<BaselineSum>]) -> Bool {
 // partway through an integration, which some baselines keep and others discard.
 fn publish_stormy(after_discard: fn()) {
   folder = io.Folder.open_to_edit(".")
-  live.Feed { folder, file: "live.json", antennas: 4, interval: 2s }.during(() => {
+  live.Feed { folder, file: "live.json", antennas: 4, update_period: 2s }.during(() => {
     _ = stormy.run(5, _ => {
       _ = tasks.sleep(1s)
       after_discard()

@@ -11,12 +11,13 @@ import ./tallies { Snapshot }
 
 pub type State = running | finished | failed
 
-data Tally { antenna: Int, real: Int, imaginary: Int, weight: Int }
-data BaselineSum { baseline: Int, lower: Int, upper: Int, real: Int, imaginary: Int, weight: Int }
+// The sums as the solver reads them, in whole numbers.
+data PublishedTally { antenna: Int, real: Int, imaginary: Int, weight: Int }
+data PublishedSum { baseline: Int, lower: Int, upper: Int, real: Int, imaginary: Int, weight: Int }
 
 pub State is Json
-Tally is Json
-BaselineSum is Json
+PublishedTally is Json
+PublishedSum is Json
 
 // Adds `tallies` and `baselines` to the object that's being written.
 fn add_sums(edit out: json.Encoder, sums: Snapshot) {
@@ -24,7 +25,8 @@ fn add_sums(edit out: json.Encoder, sums: Snapshot) {
   out.open_list()
   for antenna, tally in sums.tallies {
     (real, imaginary, weight) = tally.whole_parts()
-    out.add_value(Tally { antenna, real, imaginary, weight }, json.encode_to<Tally>)
+    published = PublishedTally { antenna, real, imaginary, weight }
+    out.add_value(published, json.encode_to<PublishedTally>)
   }
 
   out.close_list()
@@ -32,8 +34,8 @@ fn add_sums(edit out: json.Encoder, sums: Snapshot) {
   out.open_list()
   for baseline, pair in baselines.all(sums.tallies.size) {
     (real, imaginary, weight) = sums.baselines[baseline].total.whole_parts()
-    sum = BaselineSum { baseline, lower: pair.lower, upper: pair.upper, real, imaginary, weight }
-    out.add_value(sum, json.encode_to<BaselineSum>)
+    sum = PublishedSum { baseline, lower: pair.lower, upper: pair.upper, real, imaginary, weight }
+    out.add_value(sum, json.encode_to<PublishedSum>)
   }
 
   out.close_list()
@@ -43,7 +45,7 @@ pub data Feed {
   folder: read io.Folder,
   file: Str,
   antennas: AntennaCount,
-  interval: Duration,
+  update_period: Duration,
   scans: [Scan]? = none,  // the scans to list, if there are any
 }
 
@@ -105,7 +107,7 @@ fn Feed.publish(self, state: State) {
 }
 
 fn Feed.publish_until_canceled(self) {
-  while tasks.sleep(@interval) is :woke {
+  while tasks.sleep(@update_period) is :woke {
     @publish(:running) catch e {
       if not tasks.is_canceled() { fail e }
     }

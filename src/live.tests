@@ -5,12 +5,17 @@ import ./visibility { Visibility }
 
 with Fs, Disk, FileInfo, FileControl = FakeDisk.new(), Accounts = new_accounts(3)
 
-data ScanContents { scan: Int, source: Text, tallies: List<Tally>, baselines: List<BaselineSum> }
+data ScanContents {
+  scan: Int,
+  source: Text,
+  tallies: List<PublishedTally>,
+  baselines: List<PublishedSum>,
+}
 
 data Contents {
   state: State,
-  tallies: List<Tally>,
-  baselines: List<BaselineSum>,
+  tallies: List<PublishedTally>,
+  baselines: List<PublishedSum>,
   scans: List<ScanContents>?,
 }
 
@@ -18,7 +23,7 @@ Contents is Json
 
 fn with_feed<E>(scans: [Scan]? = none, work: fn() fails E) {
   folder = io.Folder.open_to_edit(".")
-  Feed { folder, file: "live.json", antennas: 3, interval: 1s, scans }.during(work)
+  Feed { folder, file: "live.json", antennas: 3, update_period: 1s, scans }.during(work)
 }
 
 fn published() -> Contents? {
@@ -31,7 +36,7 @@ fn solver_sees_a_balance() -> Bool {
   is_balanced(seen.tallies, seen.baselines)
 }
 
-fn is_balanced(antennas: [Tally], sums: [BaselineSum]) -> Bool {
+fn is_balanced(antennas: [PublishedTally], sums: [PublishedSum]) -> Bool {
   antennas.all(tally => {
     own = sums.filter(sum => sum.lower == tally.antenna or sum.upper == tally.antenna)
     (tally.real, tally.imaginary, tally.weight)

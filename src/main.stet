@@ -39,19 +39,19 @@ claim never uses files except [
 claim never uses io.Folder.save_with except [live.Feed.publish]
 claim before file_changes.SaveBatch.stage(_, _, _, options, _) { options.overwrite is :nothing }
 
-type Interval = Duration where it > 0s, "must be more than 0s"
+type UpdatePeriod = Duration where it > 0s, "must be more than 0s"
 
 // Cross-multiplies every pair of antennas' streams, and writes the averaged visibilities, each
 // antenna's tally and the discarded integrations.
 data Options {
-  integration: IntegrationSize,  // the number of samples in one integration
-  delays: cli.File?,             // the table of cable delays
-  flags: cli.File?,              // the flag log
-  scans: cli.File?,              // the list of scans
-  average: Average?,             // the number of integrations in each row of intervals.csv
-  out: cli.File,                 // the folder for the results
-  interval: Interval = 1s,       // how often to update live.json
-  streams: List<cli.File>,       // one file for each antenna, in any order
+  integration: IntegrationSize,      // the number of samples in one integration
+  delays: cli.File?,                 // the table of cable delays
+  flags: cli.File?,                  // the flag log
+  scans: cli.File?,                  // the list of scans
+  average: Average?,                 // the number of integrations in each row of intervals.csv
+  out: cli.File,                     // the folder for the results
+  update_period: UpdatePeriod = 1s,  // how often to update live.json
+  streams: List<cli.File>,           // one file for each antenna, in any order
 } where streams.size >= 2, "it takes at least two streams to make a baseline"
 
 Options is cli.Cli {
@@ -61,7 +61,7 @@ Options is cli.Cli {
   scans as "--scans FILE",
   average as "--average N",
   out as "-o --out FOLDER",
-  interval as "--every TIME",
+  update_period as "--every TIME",
   streams as "STREAM"
 }
 
@@ -217,7 +217,7 @@ fn run(options: Options) {
     folder,
     file: Output.live.file,
     antennas: recording.antennas(),
-    interval: options.interval,
+    update_period: options.update_period,
     scans: if options.scans is none { none } else { selection.schedule?.scans },
   }
 

@@ -26,14 +26,18 @@ pub BadStream is Shown {
 
 fn bad(file: io.File, problem: Problem) -> BadStream { BadStream { name: file.name, problem } }
 
+// How long a recorder has to finish adding frames, and how often to see whether it has.
+const max_append_time = 2s
+const append_poll_time = 5ms
+
 // Adding frames isn't one step, even in one `write`. The file's time changes first, and then it
 // grows a page at a time. Only waiting tells that from a file that was touched or cut off, so this
-// looks again for about two seconds, and then returns what it sees.
-fn stat_after_append(file: io.File, looks_midway: fn(io.Stat) -> Bool) -> io.Stat {
-  for _ in 0..400 {
+// looks again for about `max_append_time`, and then returns what it sees.
+fn wait_for_append(file: io.File, looks_midway: fn(io.Stat) -> Bool) -> io.Stat {
+  for _ in 0..max_append_time.ms() / append_poll_time.ms() {
     stat = file.stat()
     if not looks_midway(stat) { return stat }
-    if tasks.sleep(5ms) is not :woke { fail file.error(:canceled) }
+    if tasks.sleep(append_poll_time) is not :woke { fail file.error(:canceled) }
   }
 
   file.stat()
@@ -50,7 +54,7 @@ fn open(path: Path, integration: IntegrationSize) -> Stream {
 
   bytes = file.read_exact(0, header_bytes) else fail file.error(:changed)
   header = framing.parse_header(bytes, integration) catch problem { fail bad(file, problem) }
-  stat = stat_after_append(file, now => header.frames_in(now.size) is none)
+  stat = wait_for_append(file, now => header.frames_in(now.size) is none)
   frames = header.frames_in(stat.size) else fail bad(file, :cut_short)
 
   samples = frames * header.frame_samples
@@ -63,14 +67,15 @@ fn checksum_before(file: io.File, end: Int) -> List<u8>? {
   file.read_exact(end - checksum_bytes, checksum_bytes)
 }
 
-// Another recording's frames would pass for this one's. A recorder may go on adding frames, though,
-// so a file that has grown only needs to have the frame that was its last.
-fn Stream.was_overwritten(self) -> Bool {
-  now = stat_after_append(
-    @file,
-    seen => seen.size == @opened.size and seen.modified != @opened.modified,
-  )
+// Whether the file has a new time but the same size, as it also does when an append has just begun.
+fn Stream.looks_touched(self, now: io.Stat) -> Bool {
+  now.size == @opened.size and now.modified != @opened.modified
+}
 
+// Whether the file has been written over, cut or only touched, since another recording's frames
+// would pass for this one's. A recorder may go on adding frames, though, so a file that has grown
+// only needs to have the frame that was its last.
+fn Stream.was_disturbed(self, now: io.Stat) -> Bool {
   (now.size <= @opened.size and now.modified != @opened.modified)
     or checksum_before(@file, @opened.size) != @last_checksum
 }
@@ -138,7 +143,8 @@ pub fn Stream.read(self, window: Span) -> Block? {
     header_bytes + first_frame * frame_bytes,
     (end_frame - first_frame) * frame_bytes,
   ) else fail @file.error(:changed)
-  if @was_overwritten() { fail @file.error(:changed) }
+  stat = wait_for_append(@file, now => @looks_touched(now))
+  if @was_disturbed(stat) { fail @file.error(:changed) }
 
   var bytes = List<u8>()
   bytes.reserve(sample_bytes * span.size())
