@@ -4,7 +4,7 @@
 part proofs/averages
 
 import ./baselines { Baseline }
-import ./integrate { Discard, Kept, Outcome, Selection, Signals }
+import ./integrate { Discard, Kept, Outcome, Selection, Signals, reached }
 import ./scans { Interval, Schedule }
 import ./spans { Span }
 import ./tallies { BaselineSum, TooLarge }

@@ -24,6 +24,7 @@ pub fn all(antennas: AntennaCount) -> List<Baseline> {
   found
 }
 
+// Together, these three say that each pair has exactly one number, below n(n-1)/2.
 pub proof fn number_is_in_range(baseline: Baseline, antennas: AntennaCount) {
   require baseline.upper < antennas
 

@@ -246,22 +246,22 @@ fn next_sample(recording: Recording, start: Size) -> Size? {
 // Leaves out a baseline whose antennas never recorded at the same time.
 fn starting_progress(recording: Recording) -> List<Progress> {
   claim follows_each_baseline(result, recording, 0)
-  claim are_in_order(result)
   claim every progress in result { progress.unfinished.holds(visibility.Sum {}) }
 
   var all_progress = List<Progress>()
   for number, baseline in baselines.all(recording.antennas()) {
-    invariant follows_first_baselines(all_progress, recording, number)
-    invariant are_in_order(all_progress)
+    invariant follows_baselines(all_progress, recording, 0, below: number)
 
-    proof only_one_has_number(baseline)
+    prove every other: Baseline { other == baseline or other.number() != number } by {
+      if other != baseline { baselines.no_number_is_shared(other, baseline) }
+    }
+
     lower = recording.streams[baseline.lower].span else continue
     upper = recording.streams[baseline.upper].span else continue
     shared = lower.shared_with(upper) else continue
     all_progress.push(Progress { baseline, shared })
   }
 
-  proof all_are_numbered(recording.antennas())
   all_progress
 }
 

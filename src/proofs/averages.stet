@@ -221,11 +221,6 @@ spec fn sum_of(kept: [Kept], first: Int, end: Int) -> Sum {
   sum_of(kept, first, end - 1).plus(kept.get(end - 1)?.visibility.sum() else Sum {})
 }
 
-// How far into the window `add_window` has come when it turns to this integration.
-spec fn reached(window: Span, integration: Int, size: Int) -> Int {
-  min(max(integration * size, window.start), window.end)
-}
-
 // Whether the first `count` items are those before this integration.
 spec fn kept_before(kept: [Kept], count: Int, integration: Int) -> Bool {
   0 <= count <= kept.size

@@ -52,33 +52,24 @@ spec fn match_recording(
 // Whether the list has one entry for each baseline whose antennas recorded together at this time or
 // later, and no others.
 spec fn follows_each_baseline(all_progress: [Progress], recording: Recording, time: Int) -> Bool {
-  (every progress in all_progress { shared_span(recording, progress.baseline) == progress.shared })
-    and every baseline: Baseline {
-      all_progress.count(progress => progress.baseline == baseline)
-        == Int(shared_span(recording, baseline) is some(shared) and time < shared.end)
-    }
+  follows_baselines(all_progress, recording, time, below: none)
 }
 
-spec fn follows_first_baselines(
+// The same, but if there's a limit, just for the baselines whose numbers are below it.
+spec fn follows_baselines(
   all_progress: [Progress],
   recording: Recording,
-  count: Int,
+  time: Int,
+  below: Int?,
 ) -> Bool {
   (every progress in all_progress { shared_span(recording, progress.baseline) == progress.shared })
     and every baseline: Baseline {
-      all_progress.count(progress => progress.baseline == baseline)
-        == Int(baseline.number() < count and shared_span(recording, baseline) is not none)
+      all_progress.count(progress => progress.baseline == baseline) == Int(
+        (if below is some(limit) { baseline.number() < limit })
+          and shared_span(recording, baseline) is some(shared)
+          and time < shared.end
+      )
     }
-}
-
-proof fn only_one_has_number(baseline: Baseline) {
-  claim every other: Baseline { (other.number() == baseline.number()) == (other == baseline) }
-}
-
-proof fn all_are_numbered(antennas: AntennaCount) {
-  claim every baseline: Baseline {
-    if baseline.upper < antennas { 2 * baseline.number() < antennas * (antennas - 1) }
-  }
 }
 
 // Whether the calls so far have kept each integration that ends by this time, and discarded each
@@ -307,14 +298,6 @@ proof fn discards_add_up(
       } else {
         0
       }
-  }
-}
-
-spec fn are_in_order(all_progress: [Progress]) -> Bool {
-  every later in 0..all_progress.size {
-    every earlier in 0..later {
-      all_progress[earlier].baseline.number() < all_progress[later].baseline.number()
-    }
   }
 }
 

@@ -1,8 +1,8 @@
 // Why a kept integration holds its own products, and no others.
 part of integrate
 
-// How far into the window `advance` has come when it turns to this integration.
-spec fn reached(window: Span, integration: Int, size: Int) -> Int {
+// How far into the window a pass over it has come when it turns to this integration.
+pub spec fn reached(window: Span, integration: Int, size: Int) -> Int {
   min(max(integration * size, window.start), window.end)
 }
 

@@ -233,7 +233,6 @@ fn Ledger.snapshot(self) -> Snapshot {
       and identical(sum, sum_in(@unshared.accounts, pair, none))
   }
 
-  proof each_has_its_number(antennas)
   sums
 }
 
@@ -252,7 +251,6 @@ fn Ledger.snapshot_with_scans(self) -> (Snapshot, List<Snapshot>) {
   antennas = unshared.accounts.size
   sums = with Accounts = edit unshared { snapshot_with_scans(antennas) }
   prove sums.0.tallies.size == antennas
-  proof each_has_its_number(antennas)
   prove every antenna, tally in sums.0.tallies {
     identical(tally, tally_in(@unshared.accounts, antenna, none))
   }
@@ -418,12 +416,6 @@ proof fn is_shown(ledger: Ledger, sums: Snapshot, scan: Size?) {
   prove every antenna: Int { tally_in(ledger.unshared.accounts, antenna, scan).is_whole() }
   prove every baseline: Baseline {
     sum_in(ledger.unshared.accounts, baseline, scan).total.is_whole()
-  }
-}
-
-proof fn each_has_its_number(antennas: AntennaCount) {
-  claim every baseline: Baseline {
-    if baseline.upper < antennas { baselines.all(antennas).get(baseline.number()) == baseline }
   }
 }
 
