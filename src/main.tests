@@ -7,9 +7,12 @@ import server/scenarios {
 }
 import ./helpers { record }
 
-// Antenna 0 records 1, antenna 1 records 2i, and antenna 2 starts a sample late and records 3 + 4i.
-fn with_recording(scene: fn()) {
-  scenarios.run(main, autostart: false, () => {
+fn on_machine(scene: fn()) { scenarios.run(main, autostart: false, scene) }
+
+// Three steady signals, whose sums are easy to work out by hand. Antenna 0 records 1, antenna 1
+// records 2i, and antenna 2 starts a sample late and records 3 + 4i.
+fn with_steady_night(scene: fn()) {
+  on_machine(() => {
     write_file("a", record(0, 0, 2, [1, 0, 1, 0, 1, 0, 1, 0, 1, 0, 1, 0]))
     write_file("b", record(1, 0, 3, [0, 2, 0, 2, 0, 2, 0, 2, 0, 2, 0, 2]))
     write_file("c", record(2, 1, 5, [3, 4, 3, 4, 3, 4, 3, 4, 3, 4]))
@@ -19,18 +22,26 @@ fn with_recording(scene: fn()) {
   })
 }
 
-// The files of the ticket "Average by scan and by interval".
+// Three streams of varied samples, so that a sum shows which samples went into it. They have one
+// frame each, of 13, 12 and 15 samples.
+fn with_varied_streams(offsets: [u64], scene: fn()) {
+  on_machine(() => {
+    write_varied_streams(offsets)
+    scene()
+  })
+}
+
+// The varied streams, with two scans and two flags. In integrations of 2 samples, number 1 is
+// flagged, and number 3 is both flagged and split between the scans.
 fn with_scanned_night(scene: fn()) {
-  scenarios.run(main, autostart: false, () => {
-    write_streams([0, 0, 0])
+  with_varied_streams([0, 0, 0], () => {
     write_file("scans.csv", "source,start,end\nCas A,7,12\n3C286,0,7\n")
     write_file("flags.csv", "antenna,start,end,reason\n1,2,3,pointing\n0,7,8,interference\n")
     scene()
   })
 }
 
-// The streams that the tickets' cases use.
-fn write_streams(offsets: [u64]) {
+fn write_varied_streams(offsets: [u64]) {
   write_file("a.bca", record(0, offsets[0], 13, [
     3, 4, 2, 4, 1, 3, 3, 3, 2, 1, 3, 2, 3, 1, 2, 3, 0, 4, 0, 2, 2, 0, 4, 3, 3, 1,
   ]))
@@ -42,9 +53,10 @@ fn write_streams(offsets: [u64]) {
   ]))
 }
 
-// The streams of the ticket "Mend five faults", in which antenna 0 outlasts the others.
-fn with_uneven_night(second_frames: Int, scene: fn()) {
-  scenarios.run(main, autostart: false, () => {
+// Antenna 0 outlasts the others, with 44 samples in four frames. Antenna 1 has up to three frames
+// of 10 samples, and antenna 2 has one of 9.
+fn with_uneven_night(antenna_1_frames: Int, scene: fn()) {
+  on_machine(() => {
     write_file("a.bca", record(0, 0, 11, [
       2, 1, 1, 2, 4, 3, 4, 1, 3, 1, 2, 4, 2, 3, 1, 3, 0, 0, 3, 4, 4, 2, 4, 2, 4, 3, 2, 0, 0, 3, 2,
       3, 0, 0, 0, 1, 0, 3, 4, 2, 4, 0, 1, 0, 1, 1, 4, 2, 1, 1, 1, 4, 1, 1, 3, 4, 2, 0, 3, 0, 1, 1,
@@ -54,7 +66,7 @@ fn with_uneven_night(second_frames: Int, scene: fn()) {
       0, 0, 0, 1, 2, 4, 1, 1, 1, 4, 0, 3, 2, 3, 1, 3, 3, 2, 4, 0, 1, 4, 3, 4, 4, 3, 4, 2, 0, 1, 2,
       0, 4, 3, 2, 1, 4, 2, 4, 4, 0, 1, 0, 3, 1, 2, 1, 2, 3, 3, 2, 2, 0, 2, 4, 3, 2, 3, 1, 4,
     ]
-    write_file("b.bca", record(1, 0, 10, second[..20 * second_frames]))
+    write_file("b.bca", record(1, 0, 10, second[..20 * antenna_1_frames]))
     write_file("c.bca", record(2, 1, 9, [2, 0, 1, 0, 2, 2, 1, 0, 4, 0, 3, 4, 2, 2, 1, 1, 2, 2]))
     scene()
   })
@@ -62,7 +74,7 @@ fn with_uneven_night(second_frames: Int, scene: fn()) {
 
 // Antennas 0 and 1 record 11 and 12 samples from the start, and antenna 2 records nothing.
 fn with_silent_antenna(scene: fn()) {
-  scenarios.run(main, autostart: false, () => {
+  on_machine(() => {
     write_file("a.bca", record(0, 0, 11, [
       1, 0, 4, 3, 4, 1, 3, 2, 1, 4, 3, 3, 4, 4, 2, 0, 1, 3, 4, 2, 0, 1,
     ]))
@@ -87,6 +99,8 @@ fn state(folder: Str) -> Text? {
   copy json.parse(try read_file("{folder}/live.json")).at("state").text()
 }
 
+fn exists(path: Path) -> Bool { main_host().run_function(() => io.exists(path)) }
+
 fn hidden_files(folder: Path) -> List<Text> {
   main_host().run_function(() => io.list_names(folder)).filter(name => name.starts_with("."))
 }
@@ -104,10 +118,22 @@ fn two_antennas(real: Int, imaginary: Int, weight: Int) -> Text {
     + `}]`
 }
 
-// More file operations than a run makes on the recording above.
+// More file operations than any run makes on the files of `with_steady_night`.
 const max_operations = 140
 
-// More calls than those operations make of the fake disk.
+// Makes a case of the test for each file operation of a run, in which `interfere` is called just
+// before that operation. Returns both results. The second is none if the run had ended by then.
+fn at_each_file_operation<A, B>(
+  run: concurrent fn() -> A,
+  interfere: concurrent fn() -> B,
+) -> (A, B?) {
+  operation = each(1..=max_operations)
+  (ended, outcome) = sim.pause_at_file_operation(operation, 1m, run, _ => interfere())
+  if operation == max_operations { expect outcome is none }  // So no operation was left out.
+  (ended, outcome)
+}
+
+// More calls of the fake disk than any run makes on the files of `with_steady_night`.
 const max_calls = 200
 
 fn refusal(message: Str) -> CommandResult {
@@ -115,7 +141,7 @@ fn refusal(message: Str) -> CommandResult {
 }
 
 test "a run writes the averages, the tallies and the discards" with scenarios {
-  with_recording(() => {
+  with_steady_night(() => {
     expect run_command("--integration 2 --flags flags --out out c a b") == CommandResult {}
     expect read_lines("out/visibilities.csv") == [
       "baseline,lower,upper,real,imaginary,weight,integrations",
@@ -135,7 +161,7 @@ test "a run writes the averages, the tallies and the discards" with scenarios {
 }
 
 test "a baseline that keeps nothing has no average" with scenarios {
-  with_recording(() => {
+  with_steady_night(() => {
     expect run_command("-i 100 -f flags -o flagged a b") == CommandResult {}
     expect read_lines("flagged/visibilities.csv")[1..] == ["0,0,1,,,0,0"]
     expect read_lines("flagged/discards.csv").size == 2
@@ -178,7 +204,7 @@ test "a line break is refused where it may hide a flag, and anywhere in the dela
     write_file("delays.csv", "antenna,delay,note\n1,2,\"north,\nold\"\n")
     expect run_command("-i 4 --delays delays.csv -o out a.bca b.bca")
       == refusal(`"delays.csv": line 2: a cell has a line break`)
-    expect not main_host().run_function(() => io.exists("out"))
+    expect not exists("out")
   })
 }
 
@@ -193,7 +219,7 @@ test "a stream that's late or repeated is refused before anything is written" wi
     ]))
     expect run_command("-i 1 -o out a.bca late.bca")
       == refusal(`"late.bca": the sample offset, 2, is larger than one integration, 1`)
-    expect not main_host().run_function(() => io.exists("out"))
+    expect not exists("out")
   })
 }
 
@@ -208,12 +234,12 @@ test "a wrong option is named, and nothing is written" with scenarios {
         == CommandResult { exit_code: 2, stderr: "correlate: {message} (see --help)\n" }
     }
 
-    expect not main_host().run_function(() => io.exists("out"))
+    expect not exists("out")
   })
 }
 
 test "bad input is refused, and no results are written" with scenarios {
-  with_recording(() => {
+  with_steady_night(() => {
     write_file("late", record(2, 3, 1, [1, 1]))
     write_file("damaged", concat([record(2, 0, 1, [1, 1]), [u8(0); 16]]))
     write_file("bad_flags", "antenna,start,end,reason\n2,2,3,pointing\n")
@@ -278,7 +304,7 @@ test "with --average alone, the run is one scan" with scenarios {
 }
 
 test "with --scans alone, each scan that was reached is one interval" with scenarios {
-  with_scanned_night(() => {
+  with_varied_streams([0, 0, 0], () => {
     write_file(
       "scans.csv",
       """
@@ -295,7 +321,7 @@ test "with --scans alone, each scan that was reached is one interval" with scena
 }
 
 test "a quote in a source is doubled" with scenarios {
-  with_scanned_night(() => {
+  with_varied_streams([0, 0, 0], () => {
     write_file("scans.csv", "source,start,end\n" + `"30"" off",0,100`)
     expect run_command("-i 2 --scans scans.csv -o out a.bca b.bca") == CommandResult {}
     expect read_lines("out/intervals.csv")[1].starts_with(`0,"30"" off",0,100,0,0,1,`)
@@ -324,7 +350,7 @@ test "--average has to be 1 or more" with scenarios {
 }
 
 test "a bad scan list is refused before anything is written" with scenarios {
-  with_scanned_night(() => {
+  with_varied_streams([0, 0, 0], () => {
     for (list, message) in [
       ("3C286,0,7\n", "the first line has to be source,start,end"),
       ("source,start,end\n", "there are no scans"),
@@ -336,13 +362,13 @@ test "a bad scan list is refused before anything is written" with scenarios {
       write_file("scans.csv", list)
       expect run_command("-i 2 --scans scans.csv -o out a.bca b.bca")
         == refusal(`"scans.csv": ` + message)
-      expect not main_host().run_function(() => io.exists("out"))
+      expect not exists("out")
     }
   })
 }
 
 test "a delay moves its antenna's samples, and a table with no rows moves none" with scenarios {
-  with_scanned_night(() => {
+  with_varied_streams([0, 0, 0], () => {
     (rows, tally) = each(("1,2\n", "99,22,11"), ("", "129,-3,12"))
     write_file("delays.csv", "antenna,delay\n" + rows)
     expect run_command("-i 4 --delays delays.csv -o out a.bca b.bca") == CommandResult {}
@@ -351,8 +377,7 @@ test "a delay moves its antenna's samples, and a table with no rows moves none" 
 }
 
 test "delays add to the offsets, and flags and scans stay on the array's clock" with scenarios {
-  with_scanned_night(() => {
-    write_streams([0, 2, 1])
+  with_varied_streams([0, 2, 1], () => {
     write_file("delays.csv", "antenna,delay,cable\n2, 2 ,north\n0,0,hut\n1,1,east\n")
     write_file("flags.csv", "antenna,start,end,reason\n1,7,8,interference\n")
     write_file("scans.csv", "source,start,end\n3C286,0,12\n")
@@ -371,7 +396,7 @@ test "delays add to the offsets, and flags and scans stay on the array's clock" 
 }
 
 test "with --average alone, the run's scan goes on to the last delayed sample" with scenarios {
-  with_scanned_night(() => {
+  with_varied_streams([0, 0, 0], () => {
     write_file("delays.csv", "antenna,delay\n0,4\n1,4\n")
     expect run_command("-i 4 --delays delays.csv --average 9 -o out a.bca b.bca")
       == CommandResult {}
@@ -384,13 +409,14 @@ type Lateness = Int where 0 <= it <= 4
 test "a run with delays writes what it would for rewritten headers, or refuses both" (
   streams: [(Lateness, Lateness); 3],
 ) with scenarios {
-  with_scanned_night(() => {
+  on_machine(() => {
     options = "-i 6 -f flags.csv " + each("--average 2", "--scans scans.csv")
+    write_file("flags.csv", "antenna,start,end,reason\n1,2,3,pointing\n0,7,8,interference\n")
     write_file("scans.csv", "source,start,end\n3C286,5,18\n")
-    write_streams(streams.map(((offset, delay)) => u64(offset + delay)))
+    write_varied_streams(streams.map(((offset, delay)) => u64(offset + delay)))
     rewritten = run_command("{options} -o rewritten c.bca a.bca b.bca")
 
-    write_streams(streams.map(((offset, _)) => u64(offset)))
+    write_varied_streams(streams.map(((offset, _)) => u64(offset)))
     rows = [1, 2, 0].map(antenna => "{antenna},{streams[antenna].1}\n")
     write_file("delays.csv", "antenna,delay\n" + rows.join(""))
     delayed = run_command("{options} --delays delays.csv -o delayed c.bca a.bca b.bca")
@@ -403,7 +429,7 @@ test "a run with delays writes what it would for rewritten headers, or refuses b
 }
 
 test "no recording is changed, even one in the folder for the results" with scenarios {
-  with_scanned_night(() => {
+  on_machine(() => {
     name = each("b.bca", "live.json", "tallies.csv")
     (first, second) = (record(0, 0, 1, [1, 2, 3, 4]), record(1, 0, 1, [5, 6, 7, 8]))
     write_file("a.bca", first)
@@ -416,8 +442,7 @@ test "no recording is changed, even one in the folder for the results" with scen
 }
 
 test "a bad table of delays is refused before anything is written" with scenarios {
-  with_scanned_night(() => {
-    write_streams([0, 2, 0])
+  with_varied_streams([0, 2, 0], () => {
     for (listed, message) in [
       ("1,2\n", "the first line has to be antenna,delay"),
       ("antenna,delay\n1,1\n0,0\n1,1\n", "line 4: antenna 1 is already on line 2"),
@@ -433,7 +458,7 @@ test "a bad table of delays is refused before anything is written" with scenario
       write_file("delays.csv", listed)
       expect run_command("-i 4 --delays delays.csv -o out a.bca b.bca")
         == refusal(`"delays.csv": ` + message)
-      expect not main_host().run_function(() => io.exists("out"))
+      expect not exists("out")
     }
   })
 }
@@ -474,7 +499,7 @@ test "a last frame that's damaged or cut off fails the run, though no baseline n
 }
 
 test "a wrong command line exits with 2" with scenarios {
-  with_recording(() => {
+  with_steady_night(() => {
     for arguments in [
       "-i 2 -o out a",
       "-i 0 -o out a b",
@@ -488,7 +513,7 @@ test "a wrong command line exits with 2" with scenarios {
 }
 
 test "an option that's given twice is refused, so no flag log is ignored" with scenarios {
-  with_recording(() => {
+  with_steady_night(() => {
     write_file("more_flags", "antenna,start,end,reason\n0,0,1,pointing\n")
     again = each(
       "-f more_flags",
@@ -508,7 +533,7 @@ test "an option that's given twice is refused, so no flag log is ignored" with s
 }
 
 test "an earlier run's results are never replaced" with scenarios {
-  with_recording(() => {
+  with_steady_night(() => {
     expect run_command("-i 2 -o out a b") == CommandResult {}
     before = read_file("out/tallies.csv")
     expect run_command("-i 2 -o out a b c") == refusal(`"out/visibilities.csv": it already exists`)
@@ -517,7 +542,7 @@ test "an earlier run's results are never replaced" with scenarios {
 }
 
 test "the solver's file ends with the final sums" with scenarios {
-  with_recording(() => {
+  with_steady_night(() => {
     expect run_command("-i 2 -o out a b") == CommandResult {}
     expect read_file("out/live.json")
       == `{"state":"finished","tallies":[{"antenna":0,"real":0,"imaginary":-12,"weight":6},`
@@ -553,7 +578,7 @@ test "a folder that's in use is refused, even before it has any file"
 }
 
 test "of two runs that start in one folder, only one goes ahead" with scenarios {
-  with_recording(() => {
+  with_steady_night(() => {
     codes = simulate(only: [], () => {
       runs = [start_command("-i 2 -o out a b"), start_command("-i 2 -o out a b c")]
       runs.map(process => process.wait_for_exit(1m))
@@ -565,7 +590,7 @@ test "of two runs that start in one folder, only one goes ahead" with scenarios 
 }
 
 test "whatever fails, each result is whole, and a finished run has them all" with scenarios {
-  with_recording(() => {
+  with_steady_night(() => {
     options = "-i 2 -f flags " + each("", "--scans scans --average 1")
     expect run_command("{options} -o expected a b c") == CommandResult {}
     ended = simulate(() => run_command("{options} -o out a b c"))
@@ -578,15 +603,12 @@ test "whatever fails, each result is whole, and a finished run has them all" wit
 test "a run whose folder is moved stays with it, and leaves what takes its place alone"
     with scenarios {
   set_time_limit(120s)
-  with_recording(() => {
+  with_steady_night(() => {
     options = "-i 2 " + each("", "--scans scans")
     expect run_command("{options} -o expected a b c") == CommandResult {}
-    operation = each(1..=max_operations)
-    (ended, was_moved) = sim.pause_at_file_operation(
-      operation,
-      1m,
+    (ended, was_moved) = at_each_file_operation(
       () => run_command("{options} -o out a b c"),
-      _ => {
+      () => {
         if state("out") != "running" { return false }
         main_host().run_function(() => io.rename("out", "moved"))
         for output in Output.all { write_file("out/{output.file}", "another run's") }
@@ -594,7 +616,6 @@ test "a run whose folder is moved stays with it, and leaves what takes its place
       },
     )
 
-    if operation == max_operations { expect was_moved is none }  // So none was left out.
     if was_moved != true { return }
     for output in Output.all {
       expect read_file("out/{output.file}") == "another run's"
@@ -607,7 +628,7 @@ test "a run whose folder is moved stays with it, and leaves what takes its place
 
 test "an earlier result that's moved into the folder during a run is kept, and fails the run"
     with scenarios {
-  with_recording(() => {
+  with_steady_night(() => {
     scenarios.set_disk_fault(:slow(1s))
     process = start_command("-i 2 -o out a b c")
     scenarios.wait_for(1m, () => state("out") == "running")
@@ -622,21 +643,17 @@ test "an earlier result that's moved into the folder during a run is kept, and f
 
 test "no result replaces a file, whenever that file arrives" with scenarios {
   set_time_limit(120s)
-  with_recording(() => {
+  with_steady_night(() => {
     path = "out/{each(Output.visibilities, Output.tallies, Output.discards, Output.intervals).file}"
-    operation = each(1..=max_operations)
-    (ended, has_arrived) = sim.pause_at_file_operation(
-      operation,
-      1m,
+    (ended, has_arrived) = at_each_file_operation(
       () => run_command("-i 2 --scans scans -o out a b c"),
-      _ => {
+      () => {
         if read_file(path) is not none { return false }
         write_file(path, "another run's")
         true
       },
     )
 
-    if operation == max_operations { expect has_arrived is none }  // So none was left out.
     if has_arrived != true { return }
     expect read_file(path) == "another run's"
     expect ended == refusal("\"{path}\": it already exists")
@@ -648,18 +665,11 @@ test "no result replaces a file, whenever that file arrives" with scenarios {
 test "one signal at any step leaves neither `running` nor a hidden file, even on a slow disk"
     with scenarios {
   set_time_limit(120s)
-  with_recording(() => {
+  with_steady_night(() => {
     scenarios.set_disk_fault(each(:ok, :slow(3s)), optional: true)
-    operation = each(1..=max_operations)
     process = start_command("-i 2 --scans scans -o out a b c")
-    (_, sent) = sim.pause_at_file_operation(
-      operation,
-      1m,
-      () => process.wait_for_exit(10m),
-      _ => process.signal(:term),
-    )
+    _ = at_each_file_operation(() => process.wait_for_exit(10m), () => process.signal(:term))
 
-    if operation == max_operations { expect sent is none }  // So none was left out.
     expect process.exit_code() is not none
     if read_file("out/live.json") is none { return }
     expect state("out") is "failed" | "finished"
@@ -670,7 +680,7 @@ test "one signal at any step leaves neither `running` nor a hidden file, even on
 test "whichever call of the disk fails, the solver is told, or else the user is warned"
     with scenarios {
   set_time_limit(120s)
-  with_recording(() => {
+  with_steady_night(() => {
     (passing, stays_broken) = (each(0..max_calls), each(false, true))
     main_host().edit_disk(disk => {
       disk.failing_calls = [passing] + List.filled(if stays_broken { max_calls } else { 0 }, 0)
