@@ -1,57 +1,15 @@
 // These tests run the real main on a simulated machine.
-import json
-import sim
 import system { FakeDisk }
 import server/scenarios {
   CommandResult, main_host, read_file, read_file_bytes, run_command, start_command, write_file,
 }
 import ./helpers { record }
-
-fn on_machine(scene: fn()) { scenarios.run(main, autostart: false, scene) }
-
-// Three steady signals, whose sums are easy to work out by hand. Antenna 0 records 1, antenna 1
-// records 2i, and antenna 2 starts a sample late and records 3 + 4i.
-fn with_steady_night(scene: fn()) {
-  on_machine(() => {
-    write_file("a", record(0, 0, 2, [1, 0, 1, 0, 1, 0, 1, 0, 1, 0, 1, 0]))
-    write_file("b", record(1, 0, 3, [0, 2, 0, 2, 0, 2, 0, 2, 0, 2, 0, 2]))
-    write_file("c", record(2, 1, 5, [3, 4, 3, 4, 3, 4, 3, 4, 3, 4]))
-    write_file("flags", "antenna,start,end,reason\n0,2,3,pointing\n1,3,4,interference\n")
-    write_file("scans", "source,start,end\nCas A,0,4\n3C286,4,6\n")
-    scene()
-  })
+import ./command/fixtures {
+  at_each_file_operation, exists, hidden_files, read_lines, refusal, results, state,
+  with_scanned_night, with_silent_antenna, with_steady_night,
 }
 
-// Three streams of varied samples, so that a sum shows which samples went into it. They have one
-// frame each, of 13, 12 and 15 samples.
-fn with_varied_streams(offsets: [u64], scene: fn()) {
-  on_machine(() => {
-    write_varied_streams(offsets)
-    scene()
-  })
-}
-
-// The varied streams, with two scans and two flags. In integrations of 2 samples, number 1 is
-// flagged, and number 3 is both flagged and split between the scans.
-fn with_scanned_night(scene: fn()) {
-  with_varied_streams([0, 0, 0], () => {
-    write_file("scans.csv", "source,start,end\nCas A,7,12\n3C286,0,7\n")
-    write_file("flags.csv", "antenna,start,end,reason\n1,2,3,pointing\n0,7,8,interference\n")
-    scene()
-  })
-}
-
-fn write_varied_streams(offsets: [u64]) {
-  write_file("a.bca", record(0, offsets[0], 13, [
-    3, 4, 2, 4, 1, 3, 3, 3, 2, 1, 3, 2, 3, 1, 2, 3, 0, 4, 0, 2, 2, 0, 4, 3, 3, 1,
-  ]))
-  write_file("b.bca", record(1, offsets[1], 12, [
-    1, 1, 2, 2, 0, 0, 4, 2, 3, 0, 3, 4, 4, 4, 0, 4, 2, 3, 0, 0, 4, 0, 3, 3,
-  ]))
-  write_file("c.bca", record(2, offsets[2], 15, [
-    4, 4, 0, 0, 3, 1, 2, 0, 1, 3, 2, 1, 2, 1, 2, 4, 1, 3, 2, 0, 1, 0, 2, 2, 1, 0, 4, 0, 3, 4,
-  ]))
-}
+pub fn on_machine(scene: fn()) { scenarios.run(main, autostart: false, scene) }
 
 // Antenna 0 outlasts the others, with 44 samples in four frames. Antenna 1 has up to three frames
 // of 10 samples, and antenna 2 has one of 9.
@@ -72,39 +30,6 @@ fn with_uneven_night(antenna_1_frames: Int, scene: fn()) {
   })
 }
 
-// Antennas 0 and 1 record 11 and 12 samples from the start, and antenna 2 records nothing.
-fn with_silent_antenna(scene: fn()) {
-  on_machine(() => {
-    write_file("a.bca", record(0, 0, 11, [
-      1, 0, 4, 3, 4, 1, 3, 2, 1, 4, 3, 3, 4, 4, 2, 0, 1, 3, 4, 2, 0, 1,
-    ]))
-    write_file("b.bca", record(1, 0, 12, [
-      0, 4, 2, 3, 3, 0, 1, 4, 1, 0, 4, 4, 4, 2, 3, 0, 0, 2, 2, 2, 3, 0, 2, 1,
-    ]))
-    write_file("c.bca", record(2, 1, 9, []))
-    scene()
-  })
-}
-
-fn read_lines(path: Str) -> List<Text> {
-  text = read_file(path) else return []
-  text.lines().map(line => copy line)
-}
-
-fn results(folder: Str) -> List<Text?> {
-  ["visibilities", "tallies", "discards", "intervals"].map(name => read_file("{folder}/{name}.csv"))
-}
-
-fn state(folder: Str) -> Text? {
-  copy json.parse(try read_file("{folder}/live.json")).at("state").text()
-}
-
-fn exists(path: Path) -> Bool { main_host().run_function(() => io.exists(path)) }
-
-fn hidden_files(folder: Path) -> List<Text> {
-  main_host().run_function(() => io.list_names(folder)).filter(name => name.starts_with("."))
-}
-
 // The sums in live.json, for an array with one baseline.
 fn two_antennas(real: Int, imaginary: Int, weight: Int) -> Text {
   parts = "\"real\":{real},\"imaginary\":{imaginary},\"weight\":{weight}"
@@ -118,27 +43,8 @@ fn two_antennas(real: Int, imaginary: Int, weight: Int) -> Text {
     + `}]`
 }
 
-// More file operations than any run makes on the files of `with_steady_night`.
-const max_operations = 140
-
-// Makes a case of the test for each file operation of a run, in which `interfere` is called just
-// before that operation. Returns both results. The second is none if the run had ended by then.
-fn at_each_file_operation<A, B>(
-  run: concurrent fn() -> A,
-  interfere: concurrent fn() -> B,
-) -> (A, B?) {
-  operation = each(1..=max_operations)
-  (ended, outcome) = sim.pause_at_file_operation(operation, 1m, run, _ => interfere())
-  if operation == max_operations { expect outcome is none }  // So no operation was left out.
-  (ended, outcome)
-}
-
 // More calls of the fake disk than any run makes on the files of `with_steady_night`.
 const max_calls = 200
-
-fn refusal(message: Str) -> CommandResult {
-  CommandResult { exit_code: 1, stderr: "correlate: {message}\n" }
-}
 
 test "a run writes the averages, the tallies and the discards" with scenarios {
   with_steady_night(() => {
@@ -259,207 +165,6 @@ test "bad input is refused, and no results are written" with scenarios {
 
     // Only the damaged frame was found after the run had begun.
     expect state("out") == "failed"
-  })
-}
-
-test "what's off scan is discarded, with that reason after any flags'" with scenarios {
-  with_scanned_night(() => {
-    expect run_command("-i 2 -f flags.csv --scans scans.csv -o out a.bca b.bca") == CommandResult {}
-    expect read_lines("out/discards.csv")[1..]
-      == ["1,2,4,0,0,1,antenna 1 pointing", "3,6,8,0,0,1,antenna 0 interference; off scan"]
-    expect read_lines("out/tallies.csv")[1..] == ["0,83,7,8", "1,83,7,8"]
-
-    expect run_command("-i 2 --scans scans.csv -o unflagged a.bca b.bca") == CommandResult {}
-    expect read_lines("unflagged/discards.csv")[1..] == ["3,6,8,0,0,1,off scan"]
-  })
-}
-
-test "each scan is averaged by interval" with scenarios {
-  with_scanned_night(() => {
-    expect run_command("-i 2 -f flags.csv --scans scans.csv --average 2 -o out a.bca b.bca")
-      == CommandResult {}
-    expect read_lines("out/intervals.csv") == [
-      "scan,source,start,end,baseline,lower,upper,real,imaginary,weight,integrations,discarded",
-      "0,3C286,0,4,0,0,1,9.5,2.5,2,1,1",
-      "0,3C286,4,6,0,0,1,11.5,-1.5,2,1,0",
-      "1,Cas A,8,12,0,0,1,10.25,1.25,4,2,0",
-    ]
-    expect read_lines("out/visibilities.csv")[1..] == ["0,0,1,10.375,0.875,8,4"]
-  })
-}
-
-test "with --average alone, the run is one scan" with scenarios {
-  with_scanned_night(() => {
-    expect run_command("-i 2 -f flags.csv --average 4 -o out a.bca b.bca") == CommandResult {}
-    expect read_lines("out/intervals.csv")[1..]
-      == ["0,,0,8,0,0,1,10.5,0.5,4,2,2", "0,,8,14,0,0,1,10.25,1.25,4,2,0"]
-
-    expect run_command("-i 2 -f flags.csv --average 1 -o single a.bca b.bca") == CommandResult {}
-    expect read_lines("single/intervals.csv")[2] == "0,,2,4,0,0,1,,,0,0,1"
-
-    for antenna, path in ["a.bca", "b.bca"] { write_file(path, record(antenna, 1, 2, [])) }
-    expect run_command("-i 2 --average 4 -o silent a.bca b.bca") == CommandResult {}
-    expect read_file("silent/intervals.csv") == reports.intervals_header
-  })
-}
-
-test "with --scans alone, each scan that was reached is one interval" with scenarios {
-  with_varied_streams([0, 0, 0], () => {
-    write_file(
-      "scans.csv",
-      """
-        source,start,end,note
-        3C286,0,4,
-        "Cas A, north",4,12,clear
-        3C286,100,200,never reached
-        """,
-    )
-    expect run_command("-i 2 --scans scans.csv -o out a.bca b.bca") == CommandResult {}
-    expect read_lines("out/intervals.csv")[1..]
-      == ["0,3C286,0,4,0,0,1,9.25,2.75,4,2,0", `1,"Cas A, north",4,12,0,0,1,11.5,-1.75,8,4,0`]
-  })
-}
-
-test "a quote in a source is doubled" with scenarios {
-  with_varied_streams([0, 0, 0], () => {
-    write_file("scans.csv", "source,start,end\n" + `"30"" off",0,100`)
-    expect run_command("-i 2 --scans scans.csv -o out a.bca b.bca") == CommandResult {}
-    expect read_lines("out/intervals.csv")[1].starts_with(`0,"30"" off",0,100,0,0,1,`)
-  })
-}
-
-test "a run with neither option writes no intervals, but refuses a folder that has some"
-    with scenarios {
-  with_scanned_night(() => {
-    expect run_command("-i 2 -o plain a.bca b.bca") == CommandResult {}
-    expect read_file("plain/intervals.csv") is none
-
-    write_file("out/intervals.csv", "from another night\n")
-    expect run_command("-i 2 -o out a.bca b.bca")
-      == refusal(`"out/intervals.csv": it already exists`)
-    expect read_file("out/intervals.csv") == "from another night\n"
-  })
-}
-
-test "--average has to be 1 or more" with scenarios {
-  with_scanned_night(() => {
-    ended = run_command("-i 2 --average {each("0", "-1", "1.5")} -o out a.bca b.bca")
-    expect ended.exit_code == 2
-    expect ended.stderr.contains("--average")
-  })
-}
-
-test "a bad scan list is refused before anything is written" with scenarios {
-  with_varied_streams([0, 0, 0], () => {
-    for (list, message) in [
-      ("3C286,0,7\n", "the first line has to be source,start,end"),
-      ("source,start,end\n", "there are no scans"),
-      ("source,start,end\n,0,7\n", "line 2: the source is empty"),
-      ("source,start,end\n3C286,0,7\nCas A,6,12\n", "line 3: the scan overlaps the one on line 2"),
-      ("source,start,end\n3C286,1,3\nCas A,4,12\n", "line 2: the scan holds no whole integration"),
-      ("source,start,end,note\n3C286,0,4,\"\nCas A,4,8,\"\n", "line 2: a cell has a line break"),
-    ] {
-      write_file("scans.csv", list)
-      expect run_command("-i 2 --scans scans.csv -o out a.bca b.bca")
-        == refusal(`"scans.csv": ` + message)
-      expect not exists("out")
-    }
-  })
-}
-
-test "a delay moves its antenna's samples, and a table with no rows moves none" with scenarios {
-  with_varied_streams([0, 0, 0], () => {
-    (rows, tally) = each(("1,2\n", "99,22,11"), ("", "129,-3,12"))
-    write_file("delays.csv", "antenna,delay\n" + rows)
-    expect run_command("-i 4 --delays delays.csv -o out a.bca b.bca") == CommandResult {}
-    expect read_lines("out/tallies.csv")[1..] == ["0,{tally}", "1,{tally}"]
-  })
-}
-
-test "delays add to the offsets, and flags and scans stay on the array's clock" with scenarios {
-  with_varied_streams([0, 2, 1], () => {
-    write_file("delays.csv", "antenna,delay,cable\n2, 2 ,north\n0,0,hut\n1,1,east\n")
-    write_file("flags.csv", "antenna,start,end,reason\n1,7,8,interference\n")
-    write_file("scans.csv", "source,start,end\n3C286,0,12\n")
-    expect run_command(
-      "-i 4 --delays delays.csv -f flags.csv --scans scans.csv -o out c.bca a.bca b.bca"
-    ) == CommandResult {}
-    expect read_lines("out/tallies.csv")[1..] == ["0,122,3,14", "1,104,20,10", "2,132,11,14"]
-    expect read_lines("out/discards.csv")[1..] == [
-      "1,4,8,0,0,1,antenna 1 interference",
-      "1,4,8,2,1,2,antenna 1 interference",
-      "3,12,16,0,0,1,off scan",
-      "3,12,16,1,0,2,off scan",
-      "3,12,16,2,1,2,off scan",
-    ]
-  })
-}
-
-test "with --average alone, the run's scan goes on to the last delayed sample" with scenarios {
-  with_varied_streams([0, 0, 0], () => {
-    write_file("delays.csv", "antenna,delay\n0,4\n1,4\n")
-    expect run_command("-i 4 --delays delays.csv --average 9 -o out a.bca b.bca")
-      == CommandResult {}
-    expect read_lines("out/intervals.csv")[1..] == ["0,,0,20,0,0,1,10.75,-0.25,12,3,0"]
-  })
-}
-
-type Lateness = Int where 0 <= it <= 4
-
-test "a run with delays writes what it would for rewritten headers, or refuses both" (
-  streams: [(Lateness, Lateness); 3],
-) with scenarios {
-  on_machine(() => {
-    options = "-i 6 -f flags.csv " + each("--average 2", "--scans scans.csv")
-    write_file("flags.csv", "antenna,start,end,reason\n1,2,3,pointing\n0,7,8,interference\n")
-    write_file("scans.csv", "source,start,end\n3C286,5,18\n")
-    write_varied_streams(streams.map(((offset, delay)) => u64(offset + delay)))
-    rewritten = run_command("{options} -o rewritten c.bca a.bca b.bca")
-
-    write_varied_streams(streams.map(((offset, _)) => u64(offset)))
-    rows = [1, 2, 0].map(antenna => "{antenna},{streams[antenna].1}\n")
-    write_file("delays.csv", "antenna,delay\n" + rows.join(""))
-    delayed = run_command("{options} --delays delays.csv -o delayed c.bca a.bca b.bca")
-
-    exit_code: u8 = if streams.all(((offset, delay)) => offset + delay <= 6) { 0 } else { 1 }
-    expect (delayed.exit_code, rewritten.exit_code) == (exit_code, exit_code)
-    expect results("delayed") == results("rewritten")
-    expect read_file("delayed/live.json") == read_file("rewritten/live.json")
-  })
-}
-
-test "no recording is changed, even one in the folder for the results" with scenarios {
-  on_machine(() => {
-    name = each("b.bca", "live.json", "tallies.csv")
-    (first, second) = (record(0, 0, 1, [1, 2, 3, 4]), record(1, 0, 1, [5, 6, 7, 8]))
-    write_file("a.bca", first)
-    write_file("out/{name}", second)
-    write_file("delays.csv", "antenna,delay\n0,2\n1,1\n")
-    ended = run_command("-i 4 --delays delays.csv -o out a.bca out/{name}")
-    expect ended.exit_code == if name == "b.bca" { 0 } else { 1 }
-    expect read_file_bytes("a.bca") == first and read_file_bytes("out/{name}") == second
-  })
-}
-
-test "a bad table of delays is refused before anything is written" with scenarios {
-  with_varied_streams([0, 2, 0], () => {
-    for (listed, message) in [
-      ("1,2\n", "the first line has to be antenna,delay"),
-      ("antenna,delay\n1,1\n0,0\n1,1\n", "line 4: antenna 1 is already on line 2"),
-      ("antenna,delay\n2,1\n", "line 2: there's no stream for antenna 2"),
-      ("antenna,delay\n1,-1\n", "delay: must be at least 0, and not too large, on line 2"),
-      ("antenna,delay\n1,1.5\n", "delay: must be a whole number, on line 2"),
-      ("antenna,delay,note\n0,1,\"\n1,2,\"\n", "line 2: a cell has a line break"),
-      (
-        "antenna,delay\n0,4\n1,3\n",
-        "line 3: the delayed offset, 5, is larger than one integration, 4",
-      ),
-    ] {
-      write_file("delays.csv", listed)
-      expect run_command("-i 4 --delays delays.csv -o out a.bca b.bca")
-        == refusal(`"delays.csv": ` + message)
-      expect not exists("out")
-    }
   })
 }
 
