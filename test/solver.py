@@ -17,10 +17,10 @@ import sys
 
 sys.dont_write_bytecode = True
 sys.path.insert(0, str(pathlib.Path(__file__).resolve().parent.parent / "example"))
+from live_checks import PARTS, check_balance
 from recording import write_stream
 
 FRAME_SAMPLES = 1000
-PARTS = ("real", "imaginary", "weight")
 
 
 def running_products(first, second):
@@ -97,13 +97,6 @@ class Night:
                     own = scan["baselines"][number]
                     assert complex(own["real"], own["imaginary"]) == last[0] - first[0], own
                     assert own["weight"] == last[1] - first[1], own
-
-
-def check_balance(seen):
-    for tally in seen["tallies"]:
-        own = [sums for sums in seen["baselines"] if tally["antenna"] in (sums["lower"], sums["upper"])]
-        for part in PARTS:
-            assert tally[part] == sum(sums[part] for sums in own), seen
 
 
 def read_balanced(folder):

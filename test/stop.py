@@ -5,12 +5,11 @@ import json
 import os
 import pathlib
 import signal
-import subprocess
 import sys
-import time
 
 sys.dont_write_bytecode = True
 sys.path.insert(0, str(pathlib.Path(__file__).resolve().parent.parent / "example"))
+from live_checks import stop_with_signal
 from recording import write_stream
 
 FRAME_SAMPLES = 65535
@@ -29,21 +28,8 @@ def is_saving_much(live):
 
 def check(paths, size, sent, options=(), every="200ms", is_ready=has_credit, results=()):
     folder = f"{len(paths)}-{size}"
-    live = pathlib.Path(folder, "live.json")
     command = [os.environ["PROGRAM"], "-i", str(size), "--every", every, "-o", folder, *paths]
-    command += options
-
-    # Whatever started this script may have left the signal ignored.
-    signal.signal(sent, signal.SIG_DFL)
-    with subprocess.Popen(command) as process:
-        while process.poll() is None and not is_ready(live):
-            time.sleep(0.1)
-        process.send_signal(sent)
-        sent_at = time.monotonic()
-
-    assert time.monotonic() - sent_at < 5, folder
-    assert process.returncode == -sent, folder
-    assert json.loads(live.read_text())["state"] == "failed", folder
+    stop_with_signal([*command, *options], folder, sent, is_ready)
     assert set(os.listdir(folder)) == {"live.json", *results}, folder
 
 
