@@ -111,6 +111,10 @@ fn Night.correlate(self, window: Size) -> List<Discard> {
 }
 
 // The rest of Night is a slow model, which goes through the clock one sample at a time.
+//
+// This is how many integrations it looks at. They go on past the last sample and the last scan.
+fn Night.integrations(self) -> Size { max(@end(), @scans().last()?.end else 0) / @size + 1 }
+
 fn Night.visibility(self, lower: Int, upper: Int, integration: Int) -> Visibility {
   (x, y) = (@parts(lower), @parts(upper))
   var sum = Visibility {}
@@ -160,7 +164,7 @@ const pairs = [(0, 1), (0, 2), (1, 2), (0, 3), (1, 3), (2, 3)]
 fn Night.stages(self) -> List<List<BaselineSum>> {
   pairs.map(((lower, upper)) => {
     var sum = BaselineSum {}, stages: List<BaselineSum> = [sum]
-    for integration in 0..64 / @size + 1 {
+    for integration in 0..@integrations() {
       visibility = @visibility(lower, upper, integration)
       if visibility.weight == 0.0 or not @is_wanted(lower, upper, integration) { continue }
       sum = BaselineSum { total: sum.total + visibility, integrations: sum.integrations + 1 }
@@ -178,7 +182,7 @@ fn Night.expected(self) -> (Snapshot, List<Discard>) {
   }
 
   var discards = List<Discard>()
-  for integration in 0..64 / @size + 1 {
+  for integration in 0..@integrations() {
     for number, (lower, upper) in pairs {
       visibility = @visibility(lower, upper, integration)
       if visibility.weight == 0.0 { continue }
@@ -203,7 +207,7 @@ fn Night.expected(self) -> (Snapshot, List<Discard>) {
 
 fn Night.intervals(self) -> List<Interval> {
   var by_scan = List.filled(4, List<Int>())
-  for integration in 0..250 {
+  for integration in 0..@integrations() {
     if @scan(integration) is some(scan) { by_scan[scan].push(integration) }
     if @slots is none and @average is not none and integration * @size < @end() {
       by_scan[0].push(integration)
@@ -212,7 +216,7 @@ fn Night.intervals(self) -> List<Interval> {
 
   var intervals = List<Interval>()
   for scan, integrations in by_scan {
-    for group in integrations.chunks(@average else 250) {
+    for group in integrations.chunks(@average else @integrations()) {
       intervals.push(Interval { scan, first: group[0], end: group[0] + group.size })
     }
   }
