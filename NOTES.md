@@ -24,20 +24,20 @@ Streams:
 - Renaming or removing a stream during a run, or replacing it by a rename, has no effect.
 
 Options and tables:
-- A run needs at least two streams. No option can be given twice, so several flag logs have to be joined into one.
-- The flag log needs its header line. A row that ends at or before its start, or names an antenna with no stream, fails the run.
+- No option can be given twice, so several flag logs have to be joined into one.
+- A row of the flag log that ends at or before its start, or names an antenna with no stream, fails the run.
 - A quoted cell in the flag log that has a line break and three or more commas fails the run, since two stray quotes may be hiding a flag there.
 - Scans that share a sample overlap, even if they share no integration. A source of only spaces is empty.
 - An antenna that's listed twice in the table of delays is refused even if both rows agree, and a delay that's too large is refused even if its antenna recorded nothing.
 
 What's kept and discarded:
 - A baseline only has the integrations in which both of its antennas recorded. One that's partly recorded is kept with a smaller weight. One with no shared samples is neither kept nor reported, even if it's flagged or off scan.
-- Flags and scans go by an integration's whole period, even if only part of that was recorded. So a flag on any sample of the period discards it, and one that straddles two scans is off scan, even if they touch and have the same source.
+- Flags and scans go by an integration's whole period, even if only part of that was recorded. An integration that straddles two scans is off scan, even if they touch and have the same source.
 - An integration that's off scan is in no interval, so no row of `intervals.csv` counts it as discarded.
 
 Results:
 - Both antennas' tallies get the same value. The upper antenna's doesn't get the conjugate.
-- Sums are whole numbers, and are never rounded. A run fails if one would reach 2^53, even just a scan's or an interval's, which takes at least 2^38 products. So an integration can have at most 2^37 samples.
+- Sums are whole numbers, and are never rounded. A run fails if one would reach 2^53, even just a scan's or an interval's, which takes at least 2^38 products.
 - A baseline that kept nothing has empty cells for its average, and a weight of 0.
 - Discards are in order of integration, and then of baseline.
 - An interval keeps its own `start` and `end`, even if the recording stops before that. With `--average` alone, the run's one scan takes in any integration that a delay carries samples into. If nothing was recorded, `intervals.csv` has just its header.
@@ -46,7 +46,7 @@ Results:
 
 The output folder:
 - A run keeps to the folder that it started in, even if that's renamed or a link to it is changed. It fails if the folder is removed.
-- A file that takes a result's name during a run fails it only when that result is complete, so the work is lost. It doesn't fail a run that writes no such result.
+- A file that takes a result's name during a run fails it only when that result is complete, so the work is lost.
 - If `live.json` can't be updated, the run fails, even at its first save.
 - A failed run leaves `live.json` in the folder, along with any result that was already complete, so remove those to run there again. Input that's refused before the run starts leaves no `live.json`.
 - After a kill, a second signal or a power loss, a hidden, partly written file may be left.
