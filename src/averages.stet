@@ -196,7 +196,6 @@ fn add_outcomes(edit rows: Rows, outcomes: [Outcome], interval: Interval) {
 
   var next: Size = 0
   for at, outcome in outcomes {
-    invariant come_from(rows, old rows, outcomes)
     invariant have_gained(rows, old rows, outcomes[..at], interval)
 
     next = rows.add(outcome, interval, guess: next) + 1

@@ -252,6 +252,7 @@ fn starting_progress(recording: Recording) -> List<Progress> {
   for number, baseline in baselines.all(recording.antennas()) {
     invariant follows_baselines(all_progress, recording, 0, below: number)
 
+    // No other baseline has this number, so each pass accounts for just one.
     prove every other: Baseline { other == baseline or other.number() != number } by {
       if other != baseline { baselines.no_number_is_shared(other, baseline) }
     }

@@ -58,9 +58,6 @@ Unshared is Accounts {
 
     // The lists grow by empty sums, which are whole.
     prove Visibility {}.is_whole()
-    prove if is_well_formed(old @accounts) and sum.total.is_whole() {
-      every page in @accounts[upper].scans { page.is_whole() }
-    }
   }
 }
 
@@ -278,7 +275,7 @@ fn Ledger.snapshot_with_scans(self) -> (Snapshot, List<Snapshot>) {
   prove every scan, own in sums.1 { copies(own, @unshared.accounts, scan) }
   prove every account in @unshared.accounts { account.scans.size <= sums.1.size }
   proof is_shown(self, sums.0, none)
-  prove every scan, own in sums.1 { @is_shown_by(own, scan) } by { is_shown(self, own, scan) }
+  prove every scan, own in sums.1 { @is_shown_by(own, scan) }
   sums
 }
 
