@@ -20,7 +20,7 @@ None.
 
 Streams:
 - Streams have to be regular files, and may differ in length by any amount. An antenna that recorded nothing needs a stream with just a header.
-- A damaged or lost frame fails the run, even in an integration that's flagged or off scan, or after every other stream has ended, and no results are written.
+- A frame that's damaged, or lost from before the last, fails the run, even in an integration that's flagged or off scan, or after every other stream has ended, and no results are written.
 - Renaming or removing a stream during a run, or replacing it by a rename, has no effect.
 
 Options and tables:
